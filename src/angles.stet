@@ -1,0 +1,50 @@
+// Angles on a circle, and the twist about a bond.
+import vectors { Vec3 }
+
+pub const per_degree = 100
+pub const half_turn = 180 * per_degree
+pub const full_turn = 360 * per_degree
+
+// An angle in hundredths of a degree. It's rounded once, here, so the angle that's printed, the one
+// that's drawn and the one that's judged are the same number. 180 degrees is written as -180.
+pub type Angle = Int where -half_turn <= it < half_turn
+
+// A place on the plot.
+pub data Pair { phi: Angle, psi: Angle }
+
+// A position in angstroms.
+pub type Point = Vec3<F64>
+
+// Returns the angle that points the same way as this many hundredths of a degree.
+pub fn wrap(hundredths: Int) -> Angle {
+  claim (result - hundredths).floor_mod(full_turn) == 0
+
+  turned = hundredths.floor_mod(full_turn)
+  if turned < half_turn { turned } else { turned - full_turn }
+}
+
+pub fn from_degrees(degrees: F64) -> Angle {
+  hundredths = (degrees * F64(per_degree)).round().to_int() else panic("callers check the range")
+  wrap(hundredths)
+}
+
+pub fn to_degrees(angle: Angle) -> F64 { F64(angle) / F64(per_degree) }
+
+pub fn text(angle: Angle) -> Text { to_degrees(angle).to_fixed(2) }
+
+// Two bonds within about a degree of a straight line don't define a plane: rounding a coordinate to
+// the usual 0.001 angstroms could turn it by degrees.
+const least_bend_sine = 0.0175
+
+// Returns the dihedral angle about the bond from b to c. Following IUPAC, it's positive if, looking
+// from b to c, the bond to a turns clockwise to cover the bond to d. Returns none if three atoms in
+// a row are in a line.
+pub fn dihedral(a: Point, b: Point, c: Point, d: Point) -> Angle? {
+  first = try (b - a).normalize()
+  axis = try (c - b).normalize()
+  last = try (d - c).normalize()
+  near_normal = first.cross(axis)
+  far_normal = axis.cross(last)
+  if near_normal.length() < least_bend_sine or far_normal.length() < least_bend_sine { return none }
+  from_degrees(first.dot(far_normal).atan2(near_normal.dot(far_normal)).to_degrees())
+}

@@ -1,0 +1,108 @@
+// Finds phi and psi for each residue of a model, or the reason that it has none.
+import ./angles { Pair, Point }
+
+// The backbone atoms of one residue, in the order that they're bonded.
+pub data Atoms { n: Point?, ca: Point?, c: Point? }
+
+// `number` is text because it may have an insertion code, as in 52A. `chain` may be empty.
+pub data Residue { chain: Text, number: Text, name: Text, atoms: Atoms }
+
+pub fn Residue.label(self) -> Text {
+  if @chain.is_empty() { "{@name} {@number}" } else { "{@chain}:{@name} {@number}" }
+}
+
+// The four bonds that phi and psi depend on.
+pub table Bond | atoms: Str {
+  before       | "the previous C and its N"
+  n_to_ca      | "its N and CA"
+  ca_to_c      | "its CA and C"
+  after        | "its C and the next N"
+}
+
+// Why a residue can't be plotted.
+pub type Reason =
+  | missing_atoms(Atoms)
+  | chain_start
+  | chain_end
+  | previous_lacks_c
+  | next_lacks_n
+  | broken(Bond, length: F64)
+  | in_a_line
+
+pub fn Reason.text(self) -> Text {
+  match self {
+    :missing_atoms(atoms) => {
+      named = [("N", atoms.n), ("CA", atoms.ca), ("C", atoms.c)]
+      "missing " + named.filter(atom => atom.1 is none).map(atom => atom.0).join(", ")
+    }
+    :chain_start => "first in its chain, so it has no phi"
+    :chain_end => "last in its chain, so it has no psi"
+    :previous_lacks_c => "the previous residue is missing C"
+    :next_lacks_n => "the next residue is missing N"
+    :broken(bond, length) => {
+      problem = if length < shortest_bond { "too close for a bond" } else { "chain break" }
+      "{problem}: {bond.atoms} are {length.to_fixed(2)} Å apart"
+    }
+    :in_a_line => "three of its atoms are in a line, so a twist is undefined"
+  }
+}
+
+pub type Measurement = measured(Pair) | unusable(Reason)
+
+// Backbone bonds are 1.3 to 1.55 angstroms long, and one missing residue leaves a gap of about 3 or
+// more. The lower limit catches placeholder coordinates, and models in nanometers.
+const shortest_bond = 1.0
+const longest_bond = 2.0
+
+fn fault_in(bond: Bond, from: Point, to: Point) -> Reason? {
+  length = (to - from).length()
+  if shortest_bond <= length <= longest_bond { none } else { :broken(bond, length) }
+}
+
+spec fn are_bonded(from: Point?, to: Point?) -> Bool {
+  from is some(a) and to is some(b) and 1.0 <= (b - a).length() <= 2.0
+}
+
+spec fn is_whole(atoms: Atoms) -> Bool {
+  are_bonded(atoms.n, atoms.ca) and are_bonded(atoms.ca, atoms.c)
+}
+
+spec fn are_linked(first: Residue, second: Residue) -> Bool {
+  first.chain == second.chain and are_bonded(first.atoms.c, second.atoms.n)
+}
+
+// Whether the chain runs unbroken from the residue before this one to the residue after it.
+pub spec fn is_unbroken_at(model: [Residue], at: Int) -> Bool {
+  0 < at < model.size - 1
+    and are_linked(model[at - 1], model[at])
+    and is_whole(model[at].atoms)
+    and are_linked(model[at], model[at + 1])
+}
+
+pub fn measure(model: [Residue], at: Size) -> Measurement {
+  require at < model.size
+
+  // No angle is computed across a break.
+  claim if result is :measured(_) { is_unbroken_at(model, at) }
+
+  // Where there's no break, only atoms in a line keep a residue off the plot.
+  claim if is_unbroken_at(model, at) { result is :measured(_) | :unusable(:in_a_line) }
+
+  residue = model[at]
+  Atoms { n: some(n), ca: some(ca), c: some(c) } =
+    residue.atoms else return :unusable(:missing_atoms(residue.atoms))
+  if at == 0 or model[at - 1].chain != residue.chain { return :unusable(:chain_start) }
+  if at == model.size - 1 or model[at + 1].chain != residue.chain { return :unusable(:chain_end) }
+  previous_c = model[at - 1].atoms.c else return :unusable(:previous_lacks_c)
+  next_n = model[at + 1].atoms.n else return :unusable(:next_lacks_n)
+
+  fault = fault_in(:n_to_ca, n, ca)
+    else fault_in(:ca_to_c, ca, c)
+    else fault_in(:before, previous_c, n)
+    else fault_in(:after, c, next_n)
+  if fault is some(reason) { return :unusable(reason) }
+
+  phi = angles.dihedral(previous_c, n, ca, c) else return :unusable(:in_a_line)
+  psi = angles.dihedral(n, ca, c, next_n) else return :unusable(:in_a_line)
+  :measured(Pair { phi, psi })
+}

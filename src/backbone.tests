@@ -1,0 +1,85 @@
+import vectors { vec3 }
+import ./samples { chain_with, helix_of }
+
+const first = "first in its chain, so it has no phi"
+const last = "last in its chain, so it has no psi"
+
+fn outcomes(model: [Residue]) -> List<Text> {
+  List.filled_by(model.size, at => match measure(model, at) {
+    :measured(_) => "ok"
+    :unusable(reason) => reason.text()
+  })
+}
+
+test "a chain gives back the angles that it was built with" (pairs: List<Pair>) {
+  model = chain_with(pairs)
+  for at in 1..pairs.size - 1 { expect measure(model, at) == :measured(pairs[at]) }
+}
+
+test "whatever its shape, a chain breaks on both sides of a residue that's left out" (
+  pairs: [Pair; 7],
+) {
+  var model = chain_with(pairs)
+  _ = model.remove(3)
+  expect measure(model, 1) == :measured(pairs[1])
+  expect measure(model, 2) is :unusable(:broken(:after, _))
+  expect measure(model, 3) is :unusable(:broken(:before, _))
+  expect measure(model, 4) == :measured(pairs[5])
+}
+
+test "the ends of a chain have no pair" {
+  expect outcomes(helix_of(1)) == [first]
+  expect outcomes(helix_of(2)) == [first, last]
+  expect outcomes(helix_of(3)) == [first, "ok", last]
+}
+
+test "two chains aren't joined, even if they touch" {
+  var model = helix_of(6)
+  for edit residue in model[3..] { residue.chain = "B" }
+  expect outcomes(model) == [first, "ok", last, first, "ok", last]
+}
+
+test "a jump in the numbering isn't a break if the bond is there" {
+  var model = helix_of(3)
+  model[2].number = "40"
+  expect outcomes(model) == [first, "ok", last]
+}
+
+test "a missing atom only costs the residues that need it" {
+  var model = helix_of(5)
+  model[2].atoms.ca = none
+  expect outcomes(model) == [first, "ok", "missing CA", "ok", last]
+  model[2].atoms.n = none
+  expect outcomes(model) == [first, "the next residue is missing N", "missing N, CA", "ok", last]
+  model[2].atoms.c = none
+  expect outcomes(model)[3] == "the previous residue is missing C"
+}
+
+test "a bond is from 1 to 2 angstroms long" {
+  origin = vec3(0.0, 0.0, 0.0)
+  expect fault_in(:after, origin, vec3(each(1.0, 2.0), 0.0, 0.0)) is none
+  expect fault_in(:after, origin, vec3(2.01, 0.0, 0.0))?.text()
+    == "chain break: its C and the next N are 2.01 Å apart"
+  expect fault_in(:n_to_ca, origin, vec3(0.15, 0.0, 0.0))?.text()
+    == "too close for a bond: its N and CA are 0.15 Å apart"
+}
+
+test "an atom far from the rest of its residue is a break" {
+  var model = helix_of(3)
+  model[1].atoms.ca = vec3(each(50.0, 1e308), 0.0, 0.0)
+  expect measure(model, 1) is :unusable(:broken(:n_to_ca, _))
+}
+
+test "a straight chain has no twists" {
+  var model = helix_of(3)
+  for at, edit residue in model {
+    x = 4.5 * F64(at)
+    residue.atoms = Atoms {
+      n: vec3(x, 0.0, 0.0),
+      ca: vec3(x + 1.5, 0.0, 0.0),
+      c: vec3(x + 3.0, 0.0, 0.0),
+    }
+  }
+
+  expect measure(model, 1) == :unusable(:in_a_line)
+}

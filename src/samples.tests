@@ -1,0 +1,35 @@
+// Models for the tests of several modules.
+import vectors { vec3 }
+import ./angles { Pair, Point }
+import ./backbone { Atoms, Residue }
+
+// Places an atom at the end of a chain of three, by its bond's length, bend and twist.
+fn next_atom(atoms: [Point], length: F64, bend_degrees: F64, twist_degrees: F64) -> Point {
+  [.., a, b, c] = atoms else panic("a chain starts with three atoms")
+  along = (c - b).normalize_or_zero()
+  normal = (b - a).cross(along).normalize_or_zero()
+  (bend, twist) = (bend_degrees.to_radians(), twist_degrees.to_radians())
+  sideways = normal.cross(along) * twist.cos() + normal * twist.sin()
+  c + (sideways * bend.sin() - along * bend.cos()) * length
+}
+
+// Builds chain A, numbered from 1, with these angles and the usual bond lengths.
+pub fn chain_with(pairs: [Pair]) -> List<Residue> {
+  var atoms: List<Point> = [vec3(-0.5, 1.4, 0.0), vec3(0.0, 0.0, 0.0), vec3(1.5, 0.0, 0.0)]
+  for at in 1..pairs.size {
+    atoms.push(next_atom(atoms, 1.33, 116.0, angles.to_degrees(pairs[at - 1].psi)))
+    atoms.push(next_atom(atoms, 1.46, 122.0, 180.0))
+    atoms.push(next_atom(atoms, 1.52, 111.0, angles.to_degrees(pairs[at].phi)))
+  }
+
+  List.filled_by(pairs.size, at => Residue {
+    chain: "A",
+    number: "{at + 1}",
+    name: "ALA",
+    atoms: Atoms { n: atoms[3 * at], ca: atoms[3 * at + 1], c: atoms[3 * at + 2] },
+  })
+}
+
+pub const helix = Pair { phi: -6000, psi: -4500 }
+
+pub fn helix_of(size: Size) -> List<Residue> { chain_with(List.filled(size, helix)) }

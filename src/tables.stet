@@ -1,0 +1,81 @@
+// Reads the tables that the user supplies. Columns are found by name, and others are ignored.
+import csv
+import vectors { vec3 }
+import ./angles { Point }
+import ./backbone { Atoms, Residue }
+
+pub data BadTable { line: Int, problem: Text }
+
+fn bad_csv(error: csv.ParseError) -> BadTable {
+  BadTable { line: error.line, problem: "{error.kind.message()}" }
+}
+
+// Calls `handle` for each row after the header, which has to have the `required` columns.
+fn each_row(text: Str, required: [Text], handle: fn(csv.Reader) fails BadTable) {
+  var rows = csv.named_reader(text, csv.guess_separator(text)) catch e { fail bad_csv(e) }
+  rows.rename_columns(name => name.trim().lower_ascii()) catch e { fail bad_csv(e) }
+  absent = required.filter(name => not rows.names.has(name))
+  if not absent.is_empty() {
+    fail BadTable { line: rows.line, problem: "the header lacks {absent.join(", ")}" }
+  }
+
+  while rows.next() catch e { fail bad_csv(e) } { handle(rows) }
+}
+
+fn cell(row: csv.Reader, column: Str) -> Text {
+  (row.get(column) else panic("the header was checked for this column")).trim()
+}
+
+fn filled_cell(row: csv.Reader, column: Str) -> Text {
+  text = cell(row, column)
+  if text.is_empty() {
+    fail BadTable { line: row.line, problem: "{column} is empty" }
+  }
+
+  text
+}
+
+fn number_cell(row: csv.Reader, column: Str) -> F64 {
+  filled_cell(row, column).to_float()
+    else fail BadTable { line: row.line, problem: "{column} isn't a number" }
+}
+
+// An atom is missing if all three of its cells are empty.
+fn read_atom(row: csv.Reader, atom: Str) -> Point? {
+  (x, y, z) = ("{atom}_x", "{atom}_y", "{atom}_z")
+  if [x, y, z].all(column => cell(row, column).is_empty()) { return none }
+  vec3(number_cell(row, x), number_cell(row, y), number_cell(row, z))
+}
+
+const model_columns: List<Text> = [
+  "number", "name", "n_x", "n_y", "n_z", "ca_x", "ca_y", "ca_z", "c_x", "c_y", "c_z",
+]
+
+// Reads one residue from each row. A residue that's given twice is refused, since it would be
+// plotted twice, or else we'd have to guess which row was meant.
+pub fn read_model(text: Str) -> List<Residue> {
+  var model = List<Residue>(), lines = Map<(Text, Text), Int>()
+  each_row(text, model_columns, row => {
+    residue = Residue {
+      chain: (row.get("chain") else "").trim(),
+      number: filled_cell(row, "number"),
+      name: filled_cell(row, "name"),
+      atoms: Atoms { n: read_atom(row, "n"), ca: read_atom(row, "ca"), c: read_atom(row, "c") },
+    }
+
+    key = (residue.chain, residue.number)
+    if lines.get(key) is some(earlier) {
+      problem = "{residue.label()} has the same chain and number as line {earlier}"
+      fail BadTable { line: row.line, problem }
+    }
+
+    lines[key] = row.line
+    model.push(residue)
+  })
+
+  if model.is_empty() {
+    fail BadTable { line: 1, problem: "no residues follow the header" }
+  }
+
+  model
+}

@@ -1,0 +1,56 @@
+import tasks
+
+const header = "chain,number,name,n_x,n_y,n_z,ca_x,ca_y,ca_z,c_x,c_y,c_z\n"
+const row = "A,52A,GLY,1,2,3,4,5,6,7,8,-9.5\n"
+
+fn glycine() -> Residue {
+  atoms = Atoms { n: vec3(1.0, 2.0, 3.0), ca: vec3(4.0, 5.0, 6.0), c: vec3(7.0, 8.0, -9.5) }
+  Residue { chain: "A", number: "52A", name: "GLY", atoms }
+}
+
+fn model_problem(text: Str) -> Text {
+  _ = read_model(text) catch e { return "{e.line}: {e.problem}" }
+  "accepted"
+}
+
+test "cells may be separated by commas, tabs or semicolons" {
+  expect read_model((header + row).replace(",", each(",", ", ", "\t", ";"))) == [glycine()]
+}
+
+test "columns may be in any order and case, and the chain may be left out" {
+  text = "\u{feff}Name,Number,B,C_X,C_Y,C_Z,CA_X,CA_Y,CA_Z,N_X,N_Y,N_Z\r\n"
+    + "GLY,52A,20.1,7,8,-9.5,4,5,6,1,2,3\r\n"
+  expect read_model(text) == [Residue { ..glycine(), chain: "" }]
+}
+
+test "an atom with three empty cells is missing" {
+  atoms = read_model(header + "A,1,GLY,1,2,3,,,,7,8,9\n")[0].atoms
+  expect atoms.ca is none and atoms.n is not none and atoms.c is not none
+}
+
+test "a mistake in a model is reported with its line" {
+  expect model_problem(header) == "1: no residues follow the header"
+  expect model_problem("").starts_with("1: the header lacks number, name, n_x")
+  expect model_problem(header.replace("ca_y", "y") + row) == "1: the header lacks ca_y"
+  expect model_problem(header + row.replace("GLY", "")) == "2: name is empty"
+  expect model_problem(header + row.replace(",4,", ",,")) == "2: ca_x is empty"
+  expect model_problem(header + row.replace("8", each("x", "nan", "inf", "1e999")))
+    == "2: c_y isn't a number"
+  expect model_problem(header + row + "A,53,GLY\n").starts_with("3: ")
+}
+
+test "a residue can't be given twice, but two chains may share a number" {
+  expect model_problem(header + row + "\n" + row)
+    == "4: A:GLY 52A has the same chain and number as line 2"
+  expect read_model(header + row + row.replace("A,52A", "B,52A")).size == 2
+}
+
+test "a damaged model is read or refused" (position: u16, new_byte: u8?) {
+  var input = copy (header + row + "B,1,\"PRO\",,,,4,5,6,7,8,9\n").bytes
+  index = Int(position) % input.size
+  if new_byte is some(byte) { input[index] = byte } else { input.truncate(index) }
+  _ = tasks.isolated(
+    limits: tasks.Limits { cpu: :total(1s), memory: 1 << 28 },
+    () => model_problem(input.utf8_lossy()).size,
+  )
+}

@@ -1,7 +1,7 @@
 // Reads the tables that the user supplies. Columns are found by name, and others are ignored.
 import csv
 import vectors { vec3 }
-import ./angles { Point }
+import ./angles { Angle, Pair, Point }
 import ./backbone { Atoms, Residue }
 
 pub data BadTable { line: Int, problem: Text }
@@ -78,4 +78,32 @@ pub fn read_model(text: Str) -> List<Residue> {
   }
 
   model
+}
+
+// Tables may run from -180 to 180 or from 0 to 360. A full turn or more is refused, because
+// programs write 360 or 999 for an angle that's undefined, and wrapping those would invent
+// references.
+fn angle_cell(row: csv.Reader, column: Str) -> Angle {
+  degrees = number_cell(row, column)
+  if degrees.abs() >= 360.0 {
+    problem = "{column} must be above -360 and below 360; leave out rows with an undefined angle"
+    fail BadTable { line: row.line, problem }
+  }
+
+  angles.from_degrees(degrees)
+}
+
+pub fn read_references(text: Str) -> List<Pair> {
+  claim if succeeds { result.size > 0 }
+
+  var references = List<Pair>()
+  each_row(text, ["phi", "psi"], row => {
+    references.push(Pair { phi: angle_cell(row, "phi"), psi: angle_cell(row, "psi") })
+  })
+
+  if references.is_empty() {
+    fail BadTable { line: 1, problem: "no angles follow the header" }
+  }
+
+  references
 }

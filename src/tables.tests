@@ -54,3 +54,24 @@ test "a damaged model is read or refused" (position: u16, new_byte: u8?) {
     () => model_problem(input.utf8_lossy()).size,
   )
 }
+
+fn reference_problem(text: Str) -> Text {
+  _ = read_references(text) catch e { return "{e.line}: {e.problem}" }
+  "accepted"
+}
+
+test "references read back as they were written" (first: Pair, others: List<Pair>) {
+  pairs = [first] + others
+  rows = pairs.map(pair => "{angles.text(pair.psi)},x,{angles.text(pair.phi)}\n")
+  expect read_references("psi,source,phi\n" + rows.join("")) == pairs
+}
+
+expect read_references("phi\tpsi\n300\t180\n") == [Pair { phi: -6000, psi: -18000 }]
+
+test "a mistake in the references is reported with its line" {
+  expect reference_problem("phi,psi\n") == "1: no angles follow the header"
+  expect reference_problem("-60,-45\n") == "1: the header lacks phi, psi"
+  expect reference_problem("phi,psi\n-60,\n") == "2: psi is empty"
+  expect reference_problem("phi,psi\n1,2\n{each("360", "-360", "999", "1e300")},0\n")
+    .starts_with("3: phi must be above -360 and below 360")
+}

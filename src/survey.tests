@@ -1,0 +1,38 @@
+import ./samples { chain_with, helix }
+
+const sheet = Pair { phi: -12000, psi: 13000 }
+const strained = Pair { phi: 7000, psi: -10000 }
+
+fn survey_of(pairs: [Pair], references: [Pair]) -> Survey {
+  settings = Settings { shares: [100, 50, 100], bins: 36, smoothing: 10.0 }
+  Survey(chain_with([helix] + pairs + [helix]), references, settings)
+}
+
+test "a residue gets the smallest share whose region holds it" {
+  survey = survey_of([helix, sheet, strained], [helix, helix, sheet])
+  expect survey.regions.map(region => region.share.units) == [5000, 10000]
+  expect survey.entries.map(entry => entry.verdict) == [
+    :unusable(:chain_start),
+    :inside(helix, 50),
+    :inside(sheet, 100),
+    :outlier(strained),
+    :unusable(:chain_end),
+  ]
+
+  expect survey.summary() == "5 residues: 3 plotted, including 1 outlier, and 2 not plotted"
+}
+
+test "references across an edge keep a residue from being an outlier" {
+  near_edge = Pair { phi: -10000, psi: -17500 }
+  far_from_edge = Pair { phi: -10000, psi: 17500 - 3000 }
+  references = List.filled(20, Pair { phi: -10000, psi: 17500 }) + [helix]
+  entries = survey_of([near_edge, far_from_edge], references).entries
+  expect entries[1].verdict == :inside(near_edge, 100)
+  expect entries[2].verdict == :outlier(far_from_edge)
+}
+
+test "a model is never an outlier against all of its own angles" (first: Pair, others: List<Pair>) {
+  pairs = [first] + others
+  entries = survey_of(pairs, pairs).entries
+  expect entries.count(entry => entry.verdict is :inside(_, _)) == pairs.size
+}

@@ -4,6 +4,7 @@ import io
 import system
 import ./density { Bins, Smoothing }
 import ./listing
+import ./plot
 import ./regions { Percent, Share }
 import ./survey { Settings, Survey }
 import ./tables
@@ -14,6 +15,8 @@ data Options {
   model: cli.File,
   references: cli.File,  // a table with the columns phi and psi, in degrees
   out: cli.File?,        // save the result here, and don't print it
+  csv: Bool,             // make a table of the residues in place of the SVG picture
+  title: Text?,          // the picture's heading
   // the percentages of the references to shade; a residue outside the largest is an outlier
   shares: Shares = Shares { list: [50, 90, 98, 99.8] },
   smoothing: Smoothing = 8.0,  // the standard deviation of the smoothing, in degrees
@@ -75,7 +78,8 @@ fn run(options: Options) {
   }
 
   result = Survey(model, references, settings)
-  output = listing.to_csv(result)
+  title = options.title else "Ramachandran plot"
+  output = if options.csv { listing.to_csv(result) } else { plot.to_svg(result, title) }
   io.save_or_print(options.out?.path(), add => add(output)) catch e {
     fail Failure.write_failed(e.unquoted())
   }

@@ -31,8 +31,9 @@ fn with_tool(scene: fn()) {
 
 test "a real protein's angles are printed or saved" with scenarios {
   with_tool(() => {
-    expect run_command("model refs --bins 36") == CommandResult { stdout: table, stderr: summary }
-    expect run_command("model refs --bins 36 -o out") == CommandResult { stderr: summary }
+    expect run_command("model refs --bins 36 --csv")
+      == CommandResult { stdout: table, stderr: summary }
+    expect run_command("model refs --bins 36 --csv -o out") == CommandResult { stderr: summary }
     expect read_file("out") == table
   })
 }
@@ -40,7 +41,7 @@ test "a real protein's angles are printed or saved" with scenarios {
 test "the shares and the smoothing decide who's an outlier" with scenarios {
   with_tool(() => {
     expect run_command("model refs --bins 36 --shares 60").stderr.contains("2 outliers")
-    expect run_command("model refs --bins 36 --shares 99.95,1").stdout.contains(",99.95%,")
+    expect run_command("model refs --bins 36 --shares 99.95,1 --csv").stdout.contains(",99.95%,")
     expect run_command("model refs --bins 36 --smoothing 0").stderr.contains("1 outlier")
   })
 }
@@ -87,5 +88,14 @@ test "whatever fails, the saved file is the old one or the new one" with scenari
   with_tool(() => {
     write_file("out", "an earlier result")
     check_all_or_nothing("model refs --bins 12 -o out")
+  })
+}
+
+test "the result is a picture unless a table is asked for" with scenarios {
+  with_tool(() => {
+    result = run_command("model refs --bins 36 --title 'Crambin & co'")
+    expect result.exit_code == 0 and result.stderr == summary
+    expect result.stdout.starts_with("<svg ") and result.stdout.ends_with("</svg>\n")
+    expect result.stdout.contains(">Crambin &amp; co<")
   })
 }

@@ -1,0 +1,108 @@
+// Draws a survey as an SVG picture.
+import markup
+import ./angles { Pair }
+import ./backbone { Residue }
+import ./frame { Position, pixels }
+import ./regions { Region }
+import ./survey { Survey }
+
+const style: Html = embed "style.html"
+const page_width = 1040.0
+
+// Glycine and proline have shapes of their own, since their angles are often unlike the others'.
+table Shape | caption: Str    | outline: Str {
+  circle    | "Other residue" | "M-3.2 0a3.2 3.2 0 1 0 6.4 0a3.2 3.2 0 1 0-6.4 0z"
+  triangle  | "Glycine"       | "M0-5L4.4 2.6H-4.4z"
+  square    | "Proline"       | "M-3-3h6v6h-6z"
+}
+
+fn shape_of(residue: Residue) -> Shape {
+  match residue.name.upper_ascii() {
+    "GLY" | "G" => :triangle
+    "PRO" | "P" => :square
+    else => :circle
+  }
+}
+
+// Regions are darker the smaller their share, and `rank` is 0 for the smallest.
+fn shade(rank: Size, count: Size) -> Text {
+  depth = F64(count - rank) / F64(count)
+  mix = [(238.0, 104.0), (246.0, 165.0), (250.0, 208.0)].map(((pale, deep)) => {
+    (pale + (deep - pale) * depth.pow(1.3)).round().to_int_clamped(0, 255).hex(2)
+  })
+
+  "#" + mix.join("")
+}
+
+// Traces the very cells that residues are judged by, in units of one cell. A smoothed contour would
+// look neater, but it could put a mark on the wrong side of the line.
+fn region_path(survey: Survey, region: Region) -> Text {
+  var path = ""
+  for row in 0..survey.grid.bins {
+    for run in region.runs(survey.grid, row) {
+      path.add("M{run.start} {survey.grid.bins - 1 - row}H{run.end}v1H{run.start}z")
+    }
+  }
+
+  path
+}
+
+fn shading(survey: Survey) -> Html {
+  var paths = List<Html>()
+  for rank, region in reverse survey.regions {
+    fill = shade(rank, survey.regions.size)
+    paths.push("<path class='region' fill='{fill}' d='{region_path(survey, region)}'/>\n")
+  }
+
+  bins = survey.grid.bins
+  """
+    <svg x="{frame.left}" y="{frame.top}" width="{frame.side}" height="{frame.side}" viewBox="0 0 {bins} {bins}">
+    {paths}</svg>
+    """
+}
+
+fn describe(residue: Residue, pair: Pair) -> Text {
+  "{residue.label()}: φ {angles.text(pair.phi)}°, ψ {angles.text(pair.psi)}°"
+}
+
+fn symbol(shape: Shape, at: Position, is_outlier: Bool, tooltip: Html = "") -> Html {
+  (class, scale) = if is_outlier { ("outlier", 1.4) } else { ("inside", 1.0) }
+  transform = "translate({pixels(at.x)} {pixels(at.y)}) scale({scale})"
+  "<path class='{class}' transform='{transform}' d='{shape.outline}'>{tooltip}</path>\n"
+}
+
+fn mark(residue: Residue, pair: Pair, is_outlier: Bool) -> Html {
+  tooltip: Html = "<title>{describe(residue, pair)}</title>"
+  symbol(shape_of(residue), frame.position_of(pair), is_outlier, tooltip)
+}
+
+// Outliers come last, so that no other mark hides them.
+fn marks(survey: Survey) -> Html {
+  var inside = List<Html>(), outliers = List<Html>()
+  for entry in survey.entries {
+    match entry.verdict {
+      :inside(pair, _) => inside.push(mark(entry.residue, pair, is_outlier: false))
+      :outlier(pair) => outliers.push(mark(entry.residue, pair, is_outlier: true))
+      :unusable(_) => {}
+    }
+  }
+
+  "<g id='marks'>\n{inside}{outliers}</g>"
+}
+
+pub fn to_svg(survey: Survey, title: Str) -> Text {
+  height = frame.bottom + 72.0
+  picture: Html = """
+    <svg xmlns="http://www.w3.org/2000/svg" width="{page_width}" height="{height}" viewBox="0 0 {page_width} {height}">
+    <title>{title}</title>
+    {style}<rect width="100%" height="100%" fill="#fff"/>
+    <text class="title" x="{frame.left}" y="42">{title}</text>
+    <text class="note" x="{frame.left}" y="66">{survey.summary()}</text>
+    {shading(survey)}
+    {frame.axes()}
+    {marks(survey)}
+    </svg>
+
+    """
+  picture.xml()
+}

@@ -4,16 +4,18 @@ import ./angles { Pair }
 import ./backbone { Residue }
 import ./frame { Position, pixels }
 import ./regions { Region }
+import ./sections { Section }
 import ./survey { Survey }
 
 const style: Html = embed "style.html"
-const page_width = 1040.0
+const page_width = 1100.0
+const margin = 24.0
 
 // Glycine and proline have shapes of their own, since their angles are often unlike the others'.
 table Shape | caption: Str    | outline: Str {
-  circle    | "Other residue" | "M-3.2 0a3.2 3.2 0 1 0 6.4 0a3.2 3.2 0 1 0-6.4 0z"
   triangle  | "Glycine"       | "M0-5L4.4 2.6H-4.4z"
   square    | "Proline"       | "M-3-3h6v6h-6z"
+  circle    | "Other residue" | "M-3.2 0a3.2 3.2 0 1 0 6.4 0a3.2 3.2 0 1 0-6.4 0z"
 }
 
 fn shape_of(residue: Residue) -> Shape {
@@ -90,8 +92,62 @@ fn marks(survey: Survey) -> Html {
   "<g id='marks'>\n{inside}{outliers}</g>"
 }
 
+fn region_note(survey: Survey, region: Region) -> Text {
+  residues = survey.entries.count(entry => {
+    entry.verdict is :inside(pair, _) and region.holds(survey.grid, pair)
+  })
+
+  "{region.held.with_noun("reference", "references")}, {residues.with_noun("residue", "residues")}"
+}
+
+fn legend(survey: Survey) -> Section {
+  var key = Section(Position { x: frame.right + 28.0, y: frame.top - 8.0 })
+  key.add_heading("Share of references")
+  for rank, region in survey.regions {
+    fill = shade(rank, survey.regions.size)
+    key.add_item(regions.share_text(region.share), at => {
+      "<rect x='{at.x - 8.0}' y='{at.y - 7.0}' width='16' height='14' fill='{fill}'/>"
+    })
+
+    key.add_note(region_note(survey, region))
+  }
+
+  key.add_heading("Residues")
+  for shape in Shape.all {
+    key.add_item(shape.caption, at => symbol(shape, at, is_outlier: false))
+  }
+
+  key.add_item("Outlier (off the shading)", at => symbol(:circle, at, is_outlier: true))
+
+  key.add_heading("Density")
+  key.add_note(survey.reference_count.with_noun("reference", "references"))
+  key.add_note("{survey.grid.bins} × {survey.grid.bins} cells")
+  key.add_note("{survey.smoothing}° smoothing")
+  key.add_note("Opposite edges are joined")
+  key
+}
+
+fn residue_lists(survey: Survey, top: F64) -> Section {
+  var outliers = List<Text>(), omitted = List<Text>()
+  for entry in survey.entries {
+    match entry.verdict {
+      :inside(_, _) => {}
+      :outlier(pair) => outliers.push(describe(entry.residue, pair))
+      :unusable(reason) => omitted.push("{entry.residue.label()}: {reason.text()}")
+    }
+  }
+
+  var lists = Section(Position { x: frame.left, y: top })
+  width = page_width - frame.left - margin
+  lists.add_list("Outliers", outliers, width)
+  lists.add_list("Not plotted", omitted, width)
+  lists
+}
+
 pub fn to_svg(survey: Survey, title: Str) -> Text {
-  height = frame.bottom + 72.0
+  key = legend(survey)
+  lists = residue_lists(survey, top: max(frame.bottom + 72.0, key.bottom))
+  height = lists.bottom + margin
   picture: Html = """
     <svg xmlns="http://www.w3.org/2000/svg" width="{page_width}" height="{height}" viewBox="0 0 {page_width} {height}">
     <title>{title}</title>
@@ -101,6 +157,10 @@ pub fn to_svg(survey: Survey, title: Str) -> Text {
     {shading(survey)}
     {frame.axes()}
     {marks(survey)}
+    <g id="legend">
+    {key.parts}</g>
+    <g id="lists">
+    {lists.parts}</g>
     </svg>
 
     """

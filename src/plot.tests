@@ -68,3 +68,39 @@ test "a name can't add markup to the picture" {
   expect svg.contains("&lt;script&gt;&amp;")
   expect not svg.contains("<script>") and not svg.contains("\u{1}")
 }
+
+type Damage = intact | lose_n | lose_ca | lose_c | stray_ca | other_chain
+
+test "every residue is plotted once or listed with a reason, and every outlier is named" (
+  residues: List<(Pair, Damage)>,
+) {
+  var model = chain_with(residues.map(residue => residue.0))
+  for at, edit residue in model {
+    match residues[at].1 {
+      :intact => {}
+      :lose_n => residue.atoms.n = none
+      :lose_ca => residue.atoms.ca = none
+      :lose_c => residue.atoms.c = none
+      :stray_ca => residue.atoms.ca = residue.atoms.c
+      :other_chain => residue.chain = "B"
+    }
+  }
+
+  svg = svg_of(model, [helix])
+  named = between(svg, ">Outliers (", ">Not plotted (")
+  omitted = between(svg, ">Not plotted (", "</g>")
+  for residue in model {
+    name = ">{residue.label()}: "
+    drawn = mark_lines(svg).filter(line => line.contains(name))
+    expect drawn.size + omitted.count(name) == 1
+    expect not omitted.contains("{name}<")
+    expect named.count(name) == drawn.count(line => line.contains("class='outlier'"))
+  }
+}
+
+test "the legend says what each region really holds" {
+  sheet = Pair { phi: -12000, psi: 13000 }
+  svg = svg_of(chain_with([helix, helix, sheet, sheet, helix]), [helix, helix, helix, sheet])
+  expect between(svg, ">50%<", ">90%<").contains(">3 references, 1 residue<")
+  expect between(svg, ">90%<", ">Residues<").contains(">4 references, 3 residues<")
+}

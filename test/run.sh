@@ -20,7 +20,7 @@ expect_text() {
 
 printf 'number,name,n_x,n_y,n_z,ca_x,ca_y,ca_z,c_x,c_y,c_z\n1,GLY,0,0,0,,,,2,1,0\n' > model
 printf 'phi,psi\n-60,-45\n' > refs
-expect_exit 0 "$PROGRAM" model refs --csv
+expect_exit 0 "$PROGRAM" model refs
 expect_text out 'missing CA'
 
 # A link to an input is an input too.

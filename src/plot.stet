@@ -3,6 +3,7 @@ import markup
 import ./angles { Pair }
 import ./backbone { Residue }
 import ./frame { Position, pixels }
+import ./labels
 import ./regions { Region }
 import ./sections { Section }
 import ./survey { Survey }
@@ -92,6 +93,34 @@ fn marks(survey: Survey) -> Html {
   "<g id='marks'>\n{inside}{outliers}</g>"
 }
 
+fn label(name: Str, mark_at: Position, placement: labels.Placement) -> Html {
+  (center, anchor) = (placement.center, placement.anchor)
+  line = "M{pixels(mark_at.x)} {pixels(mark_at.y)}L{pixels(anchor.x)} {pixels(anchor.y)}"
+  """
+    <path class='leader' d='{line}'/>
+    <text class='label' x='{pixels(center.x)}' y='{pixels(center.y + 4.0)}'>{name}</text>
+
+    """
+}
+
+// Names each outlier beside its mark, where there's room. The list below the plot names them all.
+fn outlier_labels(survey: Survey) -> Html {
+  var space = labels.Space(survey.entries.filter_map(entry => match entry.verdict {
+    :inside(pair, _) | :outlier(pair) => some(frame.position_of(pair))
+    :unusable(_) => none
+  }))
+
+  var placed = List<Html>()
+  for entry in survey.entries {
+    :outlier(pair) = entry.verdict else continue
+    (name, at) = (entry.residue.label(), frame.position_of(pair))
+    placement = space.place(at, sections.text_width(name)) else continue
+    placed.push(label(name, at, placement))
+  }
+
+  "<g id='labels'>\n{placed}</g>"
+}
+
 fn region_note(survey: Survey, region: Region) -> Text {
   residues = survey.entries.count(entry => {
     entry.verdict is :inside(pair, _) and region.holds(survey.grid, pair)
@@ -156,6 +185,7 @@ pub fn to_svg(survey: Survey, title: Str) -> Text {
     <text class="note" x="{frame.left}" y="66">{survey.summary()}</text>
     {shading(survey)}
     {frame.axes()}
+    {outlier_labels(survey)}
     {marks(survey)}
     <g id="legend">
     {key.parts}</g>

@@ -104,3 +104,9 @@ test "the legend says what each region really holds" {
   expect between(svg, ">50%<", ">90%<").contains(">3 references, 1 residue<")
   expect between(svg, ">90%<", ">Residues<").contains(">4 references, 3 residues<")
 }
+
+test "only outliers are named beside their marks" {
+  svg = svg_of(chain_with([helix, helix, Pair { phi: 7000, psi: -10000 }, helix]), [helix])
+  names = between(svg, "<g id='labels'>", "</g>")
+  expect names.count("<text") == 1 and names.contains(">A:ALA 3<")
+}

@@ -85,6 +85,7 @@ fn run(options: Options) {
   }
 
   io.print_error(result.summary())
+  if result.warning() is some(warning) { io.print_error(warning) }
 }
 
 // Prints the message on standard error, with any control characters escaped, and returns the code.

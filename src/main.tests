@@ -12,7 +12,11 @@ const crambin = """
   """
 
 const references = "phi,psi\n-105,145\n-105,145\n-115,155\n"
-const summary = "5 residues: 3 plotted, including 1 outlier, and 2 not plotted\n"
+const summary = """
+  5 residues: 3 plotted, including 1 outlier, and 2 not plotted
+  Warning: the 90% region holds every reference, so there are too few of them, or too few bins, to place its edge
+
+  """
 
 // These angles were checked by a separate calculation, with the arccosine formula.
 const table = """
@@ -97,5 +101,6 @@ test "the result is a picture unless a table is asked for" with scenarios {
     expect result.exit_code == 0 and result.stderr == summary
     expect result.stdout.starts_with("<svg ") and result.stdout.ends_with("</svg>\n")
     expect result.stdout.contains(">Crambin &amp; co<")
+    expect result.stdout.contains(">Warning: the 90% region")
   })
 }

@@ -36,3 +36,8 @@ test "a model is never an outlier against all of its own angles" (first: Pair, o
   entries = survey_of(pairs, pairs).entries
   expect entries.count(entry => entry.verdict is :inside(_, _)) == pairs.size
 }
+
+test "there's a warning if a share below 100% can't leave out any reference" {
+  expect survey_of([], [helix, helix, sheet]).warning() is none
+  expect survey_of([], [helix, sheet]).warning() is some(text) and text.contains("the 50% region")
+}

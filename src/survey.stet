@@ -49,6 +49,20 @@ pub fn Survey.new(model: [Residue], references: [Pair], settings: Settings) -> S
     entry.verdict is :unusable(_) or backbone.is_unbroken_at(model, at)
   }
 
+  // Any other is plotted, unless its atoms are in a line.
+  claim every at, entry in result.entries {
+    if backbone.is_unbroken_at(model, at) and entry.verdict is :unusable(reason) {
+      reason is :in_a_line
+    }
+  }
+
+  // Each chosen share has a region, and each region holds its share of the references.
+  claim every share in settings.shares { result.regions.any(region => region.share == share) }
+  claim every region in result.regions {
+    references.count(pair => region.holds(result.grid, pair)) * 10_000
+      >= region.share.units * references.size
+  }
+
   // An outlier is in none of the regions, and any other plotted residue is in the one it names.
   claim every entry in result.entries { is_fair(entry.verdict, result.grid, result.regions) }
 

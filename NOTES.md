@@ -17,3 +17,23 @@
 5. A residue is called an outlier exactly when its mark is outside the shading that's drawn.
 6. Every residue is either plotted once or listed with a reason, and every outlier is named.
 7. My input files are never overwritten.
+
+## Other rules
+- Angles are rounded to 0.01° before they're printed, drawn or judged. 180° is written as -180°, and
+  is drawn on the left or bottom edge.
+- A point on the line between two cells belongs to the one on its right, or above it.
+- Cells of equal density are shaded together, so a region may hold more than its share. The legend
+  gives the real counts.
+- Neighbors are adjacent rows. Rows aren't sorted, and a cyclic peptide's ends aren't joined.
+- A residue with only one of its two angles isn't plotted, and neither angle is reported. If it has
+  several faults, one is given.
+- A twist is undefined if three of its atoms are within about 1° of a straight line.
+- A whole table is refused, with the line, for a cell that isn't a number, an atom with only some of
+  its coordinates, a repeated chain and number (as with alternate conformations), or no rows.
+- A reference angle of 360° or more, either way, is refused, since programs write 360 or 999 for an
+  undefined angle.
+- A share is above 0 and up to 100, with at most two decimals. Their order and repeats don't matter.
+- There's a warning, in the picture too, if the region for a share below 100% holds every reference.
+- Glycine (GLY or G) is a triangle, and proline (PRO or P) is a square.
+- An outlier with no room for a label beside it is still named in the list, and by its tooltip.
+- In the CSV, `region` is the smallest share whose region holds the residue.

@@ -1,4 +1,3 @@
-import arrays
 import vectors { vec3 }
 
 expect from_degrees(180.0) == from_degrees(-180.0)
@@ -28,15 +27,15 @@ test "a twist is measured the same from either end" (angle: Angle) {
 test "moving and turning the atoms keeps the twist" (angle: Angle, turn: Angle, shift: i16) {
   radians = to_degrees(turn).to_radians()
   (sin, cos) = (radians.sin(), radians.cos())
-  [a, b, c, d] = arrays.map(twisted_by(angle), p => {
+  [a, b, c, d] = twisted_by(angle).map(p => {
     vec3(p.y + F64(shift), p.z * cos - p.x * sin, p.z * sin + p.x * cos - F64(shift))
-  })
+  }) else panic("there are four atoms")
 
   expect dihedral(a, b, c, d) == angle
 }
 
 test "a mirror image has the opposite twist" (angle: Angle) {
-  [a, b, c, d] = arrays.map(twisted_by(angle), p => vec3(-p.x, p.y, p.z))
+  [a, b, c, d] = twisted_by(angle).map(p => vec3(-p.x, p.y, p.z)) else panic("there are four atoms")
   expect dihedral(a, b, c, d) == wrap(-angle)
 }
 

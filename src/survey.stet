@@ -63,6 +63,12 @@ pub fn Survey.new(model: [Residue], references: [Pair], settings: Settings) -> S
       >= region.share.units * references.size
   }
 
+  // No higher level would hold it.
+  claim every region in result.regions {
+    references.count(pair => result.grid.density_at(pair) > region.level) * 10_000
+      < region.share.units * references.size
+  }
+
   // An outlier is in none of the regions, and any other plotted residue is in the one it names.
   claim every entry in result.entries { is_fair(entry.verdict, result.grid, result.regions) }
 

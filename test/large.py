@@ -28,7 +28,7 @@ def atom(row, name):
 
 
 def twist(*atoms):
-    """Uses the distance between the end atoms, and so shares no formula with the program."""
+    """Measures the chord between the projected end bonds, which the program does another way."""
     u, axis, v = ([q - p for p, q in zip(atoms[i], atoms[j])] for i, j in [(1, 0), (1, 2), (2, 3)])
     for bond in u, v:
         along = sum(p * q for p, q in zip(bond, axis)) / math.hypot(*axis) ** 2

@@ -1,3 +1,4 @@
+import ./picture { Picture, Spot, numbers_in }
 import ./samples { chain_with, helix }
 import ./survey { Settings }
 
@@ -11,24 +12,8 @@ fn between(text: Str, opening: Str, closing: Str) -> Text {
   (text.cut_text(opening).1 else panic("no {opening} in {text}")).cut_text(closing).0
 }
 
-fn number(text: Str) -> F64 { text.to_float() else panic("{text} isn't a number") }
-
 fn mark_lines(svg: Str) -> List<Text> {
   between(svg, "<g id='marks'>\n", "</g>").lines().map(line => "{line}")
-}
-
-// Goes only by the picture's text. A point on a cell's left or lower side is in that cell.
-fn is_on_shading(svg: Str, mark_line: Str, bins: Int) -> Bool {
-  [x, y] = between(mark_line, "translate(", ")").words().map(number) else panic("two numbers")
-  across = ((x - 84.0) * 100.0).round() * F64(bins) / 72000.0
-  down = ((y - 88.0) * 100.0).round() * F64(bins) / 72000.0
-  svg.lines().filter(line => line.contains("class='region'")).any(line => {
-    between(line, " d='", "'").split('z').any(box => {
-      box != ""
-        and number(between(box, "M", " ")) <= across < number(between(box, "H", "v"))
-        and 0.0 < down - number(between(box, " ", "H")) <= 1.0
-    })
-  })
 }
 
 test "each usable residue has one mark, which is red just when it's off the shading" (
@@ -43,9 +28,55 @@ test "each usable residue has one mark, which is red just when it's off the shad
     expect lines.count(line => line.contains("A:ALA {at + 2}:")) == 1
   }
 
-  for line in lines {
-    expect line.contains("class='outlier'") != is_on_shading(svg, line, bins)
+  seen = Picture(svg)
+  for mark in seen.marks() { expect mark.is_red == (seen.shade_at(mark.spot) is none) }
+}
+
+test "by the axes and the legend, each place is shaded for the smallest share that holds it" (
+  references: List<Pair>,
+  places: List<Pair>,
+  bins: FewBins,
+) {
+  settings = Settings { shares: [90, 20, 100, 55.5], bins, smoothing: 30.0 }
+  result = Survey([], references + [helix], settings)
+  seen = Picture(to_svg(result, "Title"))
+  for pair in references + places {
+    holding = result.regions.filter(region => region.holds(result.grid, pair))
+    captions = seen.shade_at(seen.spot_of(pair)).map(fill => seen.captions_for("fill", fill))
+    expect captions == holding
+      .min_by(region => region.share)
+      .map(region => { List.filled(1, regions.share_text(region.share)) })
   }
+}
+
+test "a residue's mark, its tooltip and its line as an outlier all give its own angles" (
+  pairs: List<Pair>,
+) {
+  seen = Picture(svg_of(chain_with([helix] + pairs + [helix]), [helix]))
+  (marks, outliers) = (seen.marks(), seen.list("Outliers"))
+  for at, pair in pairs {
+    mark = marks.first_where(mark => mark.name == "A:ALA {at + 2}") else panic("it has a mark")
+    expect mark.spot == seen.spot_of(pair)
+    expect mark.tooltip == "{mark.name}: φ {angles.text(pair.phi)}°, ψ {angles.text(pair.psi)}°"
+    expect outliers.has(mark.tooltip) == mark.is_red
+  }
+}
+
+test "each axis is labeled evenly from -180 to 180, with phi below the plot and psi beside it" {
+  seen = Picture(svg_of([], [helix]))
+  (across, up) = (seen.ticks_across(), seen.ticks_up())
+  expect across.size == 7 and up.size == 7
+  for step in 0..7 {
+    (degrees, distance) = (F64(60 * step - 180), F64(120 * step))
+    expect across[step] == picture.Tick { degrees, place: 84.0 + distance }
+    expect up[step] == picture.Tick { degrees, place: 808.0 - distance }
+  }
+
+  [phi, psi] = ["φ (phi)", "ψ (psi)"].filter_map(name => {
+    seen.tags.first_where(tag => tag.text == name)
+  }) else panic("both axes are named")
+
+  expect phi.number("y") > 808.0 and numbers_in(psi.get("transform"))[0] < 84.0
 }
 
 test "phi runs to the right and psi runs up" {
@@ -59,6 +90,11 @@ test "glycine and proline have their own shapes" {
   model[2].name = "P"
   expect mark_lines(svg_of(model, [helix])).map(line => between(line, " d='", "'"))
     == [Shape.triangle.outline, Shape.square.outline, Shape.circle.outline]
+
+  seen = Picture(svg_of(model, [helix]))
+  expect seen.marks().map(mark => seen.captions_for("d", mark.outline)[0])
+    == ["Glycine", "Proline", "Other residue"]
+  expect seen.captions_for("class", "outlier") == ["Outlier (off the shading)"]
 }
 
 test "a name can't add markup to the picture" {
@@ -109,4 +145,18 @@ test "only outliers are named beside their marks" {
   svg = svg_of(chain_with([helix, helix, Pair { phi: 7000, psi: -10000 }, helix]), [helix])
   names = between(svg, "<g id='labels'>", "</g>")
   expect names.count("<text") == 1 and names.contains(">A:ALA 3<")
+}
+
+test "each name beside a mark has a line from that residue's own mark" (pairs: List<Pair>) {
+  seen = Picture(svg_of(chain_with([helix] + pairs + [helix]), [helix]))
+  marks = seen.marks()
+  for tags in seen.group("labels").chunks(2) {
+    [leader, name] = tags else panic("each name has a line")
+    [x, y, end_x, end_y] = numbers_in(leader.get("d")) else panic("a line has two ends")
+    expect marks.any(mark => mark.is_red and mark.name == name.text and mark.spot == Spot { x, y })
+
+    // The line ends at the name's edge, to within the rounding of their places.
+    expect (name.number("x") - end_x).abs() <= sections.text_width(name.text) / 2.0 + 0.01
+    expect (name.number("y") - 4.0 - end_y).abs() <= 6.51
+  }
 }

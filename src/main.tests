@@ -104,3 +104,21 @@ test "the result is a picture unless a table is asked for" with scenarios {
     expect result.stdout.contains(">Warning: the 90% region")
   })
 }
+
+// This made-up model has every reason for leaving a residue out. Its picture was checked by eye in
+// a browser, which covers what the other tests can't see, such as styles and the size of the page.
+// If you mean to change the picture, make it again with the same options, and look at it.
+const golden_model: Str = embed "golden/model.csv"
+const golden_references: Str = embed "golden/references.csv"
+const golden_plot: Str = embed "golden/plot.svg"
+const golden_table: Str = embed "golden/table.csv"
+
+test "a model with every kind of fault gives the known picture and table" with scenarios {
+  with_tool(() => {
+    write_file("model", golden_model)
+    write_file("refs", golden_references)
+    command = "model refs --bins 10 --smoothing 25 --shares 40,65,90"
+    expect run_command(command).stdout == golden_plot
+    expect run_command("{command} --csv").stdout == golden_table
+  })
+}

@@ -1,3 +1,4 @@
+import ./backbone
 import ./picture { Picture, Spot, numbers_in }
 import ./samples { chain_with, helix }
 import ./survey { Settings }
@@ -132,6 +133,15 @@ test "every residue is plotted once or listed with a reason, and every outlier i
     expect not omitted.contains("{name}<")
     expect named.count(name) == drawn.count(line => line.contains("class='outlier'"))
   }
+
+  // Each line has that residue's own reason.
+  var lines = List<Text>()
+  for at, residue in model {
+    :unusable(reason) = backbone.measure(model, at) else continue
+    lines.push("{residue.label()}: {reason.text()}")
+  }
+
+  expect Picture(svg).list("Not plotted") == lines
 }
 
 test "the legend says what each region really holds" {
@@ -158,5 +168,19 @@ test "each name beside a mark has a line from that residue's own mark" (pairs: L
     // The line ends at the name's edge, to within the rounding of their places.
     expect (name.number("x") - end_x).abs() <= sections.text_width(name.text) / 2.0 + 0.01
     expect (name.number("y") - 4.0 - end_y).abs() <= 6.51
+  }
+}
+
+test "however long the lists are, each line has its own place on the page" {
+  size = each(1, 2, 50, 301)
+  var model = chain_with(List.filled(2 * size, Pair { phi: 7000, psi: -10000 }))
+  for edit residue in model[size..] { residue.atoms.ca = none }
+  seen = Picture(svg_of(model, [helix]))
+  (page, lines) = (seen.tags[0], seen.group("lists"))
+  expect seen.list("Outliers").size + seen.list("Not plotted").size == model.size
+  expect Set.of(lines.map(line => (line.get("x"), line.get("y")))).size == lines.size
+  for line in lines {
+    expect 0.0 < line.number("x") < page.number("width")
+    expect 808.0 < line.number("y") < page.number("height")
   }
 }

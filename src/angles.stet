@@ -36,10 +36,20 @@ pub fn text(angle: Angle) -> Text { to_degrees(angle).to_fixed(2) }
 // the usual 0.001 angstroms could turn it by degrees.
 const least_bend_sine = 0.0175
 
+// Whether the bonds from a to b and from b to c are within about a degree of one line, or one of
+// them has no direction.
+pub spec fn are_in_line(a: Point, b: Point, c: Point) -> Bool {
+  first = (b - a).normalize() else return true
+  second = (c - b).normalize() else return true
+  first.cross(second).length() < 0.0175
+}
+
 // Returns the dihedral angle about the bond from b to c. Following IUPAC, it's positive if, looking
 // from b to c, the bond to a turns clockwise to cover the bond to d. Returns none if three atoms in
 // a row are in a line.
 pub fn dihedral(a: Point, b: Point, c: Point, d: Point) -> Angle? {
+  claim (result is none) == (are_in_line(a, b, c) or are_in_line(b, c, d))
+
   first = try (b - a).normalize()
   axis = try (c - b).normalize()
   last = try (d - c).normalize()

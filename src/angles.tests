@@ -45,3 +45,11 @@ test "atoms in a line, or in one place, have no twist" {
   expect dihedral(a, b, c, vec3(0.0, 0.0, 3.0)) is none
   expect dihedral(a, b, b, d) is none
 }
+
+test "a twist is undefined within a degree of a straight line, and no further" {
+  [_, b, c, d] = twisted_by(6000)
+  (degrees, twist) = each((0.99, none), (1.01, some(6000)), (178.99, some(6000)), (179.01, none))
+  a = vec3(1.4 * degrees.to_radians().sin(), 0.0, -1.4 * degrees.to_radians().cos())
+  expect dihedral(a, b, c, d) == twist
+  expect dihedral(d, c, b, a) == twist
+}

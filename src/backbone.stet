@@ -79,6 +79,73 @@ pub spec fn is_unbroken_at(model: [Residue], at: Int) -> Bool {
     and are_linked(model[at], model[at + 1])
 }
 
+// The five atoms that a residue's angles are defined by, in the order that they're bonded.
+spec data Stretch { previous_c: Point?, n: Point?, ca: Point?, c: Point?, next_n: Point? }
+
+// A neighbor in another chain lends no atom.
+spec fn stretch_at(model: [Residue], at: Int) -> Stretch {
+  require 0 <= at < model.size
+
+  Stretch {
+    previous_c: if is_chain_boundary(model, at) { none } else { model[at - 1].atoms.c },
+    n: model[at].atoms.n,
+    ca: model[at].atoms.ca,
+    c: model[at].atoms.c,
+    next_n: if is_chain_boundary(model, at + 1) { none } else { model[at + 1].atoms.n },
+  }
+}
+
+// Whether there's no chain that has both this row and the one before it.
+spec fn is_chain_boundary(model: [Residue], at: Int) -> Bool {
+  not (0 < at < model.size and model[at - 1].chain == model[at].chain)
+}
+
+// Whether these are the residue's own angles: phi about N-CA, and psi about CA-C.
+pub spec fn has_angles(model: [Residue], at: Int, pair: Pair) -> Bool {
+  0 <= at < model.size
+    and stretch_at(model, at) is Stretch {
+      previous_c: some(previous_c),
+      n: some(n),
+      ca: some(ca),
+      c: some(c),
+      next_n: some(next_n),
+    }
+    and angles.dihedral(previous_c, n, ca, c) == pair.phi
+    and angles.dihedral(n, ca, c, next_n) == pair.psi
+}
+
+spec fn is_bad_bond(from: Point?, to: Point?, length: F64) -> Bool {
+  from is some(a)
+    and to is some(b)
+    and identical(length, (b - a).length())
+    and not are_bonded(from, to)
+}
+
+spec fn is_straight(first: Point?, second: Point?, third: Point?) -> Bool {
+  first is some(a) and second is some(b) and third is some(c) and angles.are_in_line(a, b, c)
+}
+
+// Whether what a reason says about a residue is true.
+pub spec fn has_fault(model: [Residue], at: Int, reason: Reason) -> Bool {
+  if not (0 <= at < model.size) { return false }
+  Stretch { previous_c, n, ca, c, next_n } = stretch_at(model, at)
+  match reason {
+    :missing_atoms(atoms) => {
+      identical(atoms, model[at].atoms) and (n is none or ca is none or c is none)
+    }
+    :chain_start => is_chain_boundary(model, at)
+    :chain_end => is_chain_boundary(model, at + 1)
+    :previous_lacks_c => not is_chain_boundary(model, at) and previous_c is none
+    :next_lacks_n => not is_chain_boundary(model, at + 1) and next_n is none
+    :broken(:before, length) => is_bad_bond(previous_c, n, length)
+    :broken(:n_to_ca, length) => is_bad_bond(n, ca, length)
+    :broken(:ca_to_c, length) => is_bad_bond(ca, c, length)
+    :broken(:after, length) => is_bad_bond(c, next_n, length)
+    :in_a_line =>
+      is_straight(previous_c, n, ca) or is_straight(n, ca, c) or is_straight(ca, c, next_n)
+  }
+}
+
 pub fn measure(model: [Residue], at: Size) -> Measurement {
   require at < model.size
 
@@ -87,6 +154,10 @@ pub fn measure(model: [Residue], at: Size) -> Measurement {
 
   // Where there's no break, only atoms in a line keep a residue off the plot.
   claim if is_unbroken_at(model, at) { result is :measured(_) | :unusable(:in_a_line) }
+
+  // The angles are this residue's own, and the reason for having none is true of it.
+  claim if result is :measured(pair) { has_angles(model, at, pair) }
+  claim if result is :unusable(reason) { has_fault(model, at, reason) }
 
   residue = model[at]
   Atoms { n: some(n), ca: some(ca), c: some(c) } =

@@ -83,3 +83,11 @@ test "a straight chain has no twists" {
 
   expect measure(model, 1) == :unusable(:in_a_line)
 }
+
+test "one straight corner is enough, even if the other twist is defined" {
+  var model = helix_of(3)
+  Atoms { n: some(n), ca: some(ca), c: some(c) } = model[1].atoms else panic("a helix is whole")
+  if each(true, false) { model[0].atoms.c = n + (n - ca) } else { model[2].atoms.n = c + (c - ca) }
+
+  expect measure(model, 1) == :unusable(:in_a_line)
+}

@@ -11,12 +11,7 @@ fn model_weight(angle: Angle, cell: Int, bins: Int, smoothing: F64) -> F64 {
   (-nearest * nearest / (2.0 * smoothing * smoothing)).exp()
 }
 
-test "each cell is the sum of a Gaussian from each reference" (
-  references: List<Pair>,
-  bins: FewBins,
-  degrees: WholeDegrees,
-) {
-  smoothing = F64(degrees)
+fn expect_direct_sum(references: [Pair], bins: Bins, smoothing: F64) {
   grid = Grid(references, bins, smoothing)
   for row in 0..bins {
     for column in 0..bins {
@@ -31,6 +26,35 @@ test "each cell is the sum of a Gaussian from each reference" (
       expect (F64(grid.rows[row][column]) / 65536.0 / 65536.0 - expected).abs() <= tolerance
     }
   }
+}
+
+test "each cell is the sum of a Gaussian from each reference" (
+  references: List<Pair>,
+  bins: FewBins,
+  degrees: WholeDegrees,
+) {
+  expect_direct_sum(references, bins, F64(degrees))
+}
+
+test "that holds on the default grid, for references in its corners and along its edges" {
+  corners = [(-18000, -18000), (17999, -18000), (-18000, 17999), (17999, 17999)]
+  others = [(-17850, 4000), (17200, -9000), (-6300, 17700), (12000, -17550), (-6300, -4200)]
+  expect_direct_sum((corners[..] + others).map(((phi, psi)) => Pair { phi, psi }), 360, 8.0)
+}
+
+// The proofs take the weights as given, so this covers the sizes that are too slow to sum directly.
+fn expect_gaussian(bins: Bins, smoothing: F64) {
+  for distance, weight in gaussian_weights(bins, smoothing)[..bins / 2 + 1] {
+    expect (F64(weight) - 65536.0 * model_weight(-18000, distance, bins, smoothing)).abs() <= 0.5001
+  }
+}
+
+test "the weights are a Gaussian's, for any settings" (bins: Bins, smoothing: Smoothing) {
+  expect_gaussian(bins, smoothing)
+}
+
+test "the weights are a Gaussian's at the ends of the settings' ranges" {
+  expect_gaussian(each(1, 2, 359, 360, 1439, 1440), each(0.0, -0.0, 1e-300, 0.1, 8.0, 180.0))
 }
 
 test "sliding the references over the edges slides the density, and changes nothing else" (

@@ -1,0 +1,59 @@
+#!/usr/bin/env python3
+"""Works out every shaded cell by a direct sum, and compares the built program's picture with that."""
+import csv
+import math
+import os
+import re
+import subprocess
+from collections import Counter
+from fractions import Fraction
+from pathlib import Path
+from xml.etree import ElementTree
+
+examples = Path(__file__).resolve().parent.parent / "examples"
+with open(examples / "references.csv") as file:
+    example_pairs = [(row["phi"], row["psi"]) for row in csv.DictReader(file)]
+
+
+def densities(cells, bins, smoothing):
+    """Stamps a Gaussian around each reference, where the program smooths rows and then columns."""
+    steps = range(-(bins // 2), (bins + 1) // 2)
+    weights = [(step, round(65536 * math.exp(-(step * 360 / bins / smoothing) ** 2 / 2)))
+               for step in steps]
+    weights = [(step, weight) for step, weight in weights if weight]
+    grid = [[0] * bins for _ in range(bins)]
+    for (x, y), count in Counter(cells).items():
+        across = [((x + step) % bins, weight * count) for step, weight in weights]
+        for step, weight in weights:
+            row = grid[(y + step) % bins]
+            for column, amount in across:
+                row[column] += amount * weight
+    return grid
+
+
+def check(pairs, options, bins, smoothing, shares):
+    Path("references.csv").write_text("phi,psi\n" + "".join(f"{a},{b}\n" for a, b in pairs))
+    command = [os.environ["PROGRAM"], examples / "model.csv", "references.csv", "-o", "plot.svg"]
+    subprocess.run(command + options.split(), check=True)
+    paths = ElementTree.parse("plot.svg").findall(".//*[@class='region']")
+
+    cells = [tuple(math.floor((Fraction(angle) + 180) % 360 * bins / 360) for angle in pair)
+             for pair in pairs]
+    grid = densities(cells, bins, smoothing)
+    falling = sorted((grid[y][x] for x, y in cells), reverse=True)
+    assert len(paths) == len(shares)
+    for share, path in zip(reversed(shares), paths):
+        level = falling[math.ceil(Fraction(share) * len(cells) / 100) - 1]
+        expected = {(x, y) for y, row in enumerate(grid) for x in range(bins) if row[x] >= level}
+        boxes = [map(int, box) for box in re.findall(r"M(\d+) (\d+)H(\d+)v1H\1z", path.get("d"))]
+        drawn = {(x, bins - 1 - y) for start, y, end in boxes for x in range(start, end)}
+        assert drawn == expected, (options, share, sorted(drawn ^ expected)[:5])
+
+    # The references have to reach all four edges, or this wouldn't test that they're joined.
+    assert all(any(grid[edge]) and any(row[edge] for row in grid) for edge in [0, -1])
+
+
+# The defaults are the ones that README.md gives.
+check(example_pairs, "", 360, 8, ["50", "90", "98", "99.8"])
+check(example_pairs[:300], "--bins 1440 --smoothing 3.5 --shares 100,75", 1440, 3.5, ["75", "100"])
+check(example_pairs[:300], "--bins 101 --smoothing 180 --shares 0.01,60", 101, 180, ["0.01", "60"])

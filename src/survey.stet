@@ -5,6 +5,8 @@ import ./backbone { Reason, Residue }
 import ./density { Bins, Grid, Smoothing }
 import ./regions { Region, Share }
 
+part proofs/survey
+
 // `inside` has the smallest share whose region holds the residue.
 pub type Verdict = inside(Pair, Share) | outlier(Pair) | unusable(Reason)
 
@@ -23,18 +25,65 @@ pub type Survey {
 
 spec fn is_fair(verdict: Verdict, grid: Grid, shaded: [Region]) -> Bool {
   match verdict {
-    :inside(pair, share) => shaded.any(region => region.share == share and region.holds(grid, pair))
+    :inside(pair, share) => {
+      shaded.any(region => region.share == share and region.holds(grid, pair))
+        and every region in shaded {
+          if region.holds(grid, pair) { share <= region.share }
+        }
+    }
     :outlier(pair) => every region in shaded { not region.holds(grid, pair) }
     :unusable(_) => true
   }
 }
 
+// Whether the shares go up, with none repeated.
+spec fn is_in_order(shaded: [Region]) -> Bool {
+  every later in 0..shaded.size {
+    every earlier in 0..later { shaded[earlier].share < shaded[later].share }
+  }
+}
+
+// Whether this share of the references, or more, are in denser places than the pair.
+spec fn is_outranked(pair: Pair, share: Share, grid: Grid, references: [Pair]) -> Bool {
+  references.count(other => grid.density_at(other) > grid.density_at(pair)) * 10_000
+    >= share.units * references.size
+}
+
+spec fn is_flagged_rightly(
+  verdict: Verdict,
+  shares: [Share],
+  grid: Grid,
+  references: [Pair],
+) -> Bool {
+  match verdict {
+    :inside(pair, _) => any share in shares { not is_outranked(pair, share, grid, references) }
+    :outlier(pair) => every share in shares { is_outranked(pair, share, grid, references) }
+    :unusable(_) => true
+  }
+}
+
 fn judge(pair: Pair, grid: Grid, shaded: [Region]) -> Verdict {
+  proved require is_in_order(shaded)
   claim is_fair(result, grid, shaded)
   claim result is :inside(judged, _) | :outlier(judged) and judged == pair
 
   region = shaded.first_where(region => region.holds(grid, pair)) else return :outlier(pair)
   :inside(pair, region.share)
+}
+
+fn regions_for(chosen: [Share], grid: Grid, references: [Pair]) -> List<Region> {
+  require references.size > 0
+  claim every share in chosen { result.any(region => region.share == share) }
+  claim every region in result { chosen.has(region.share) }
+  claim is_in_order(result)
+  claim every region in result { is_right_size(region, grid, references) }
+  claim every region in result {
+    region.held == references.count(pair => region.holds(grid, pair))
+  }
+
+  var shares = chosen.sorted()
+  shares.dedup()
+  shares.map(share => Region(grid, references, share))
 }
 
 pub fn Survey.new(model: [Residue], references: [Pair], settings: Settings) -> Survey {
@@ -56,8 +105,29 @@ pub fn Survey.new(model: [Residue], references: [Pair], settings: Settings) -> S
     }
   }
 
-  // Each chosen share has a region, and each region holds its share of the references.
+  // It's plotted at its own angles, or else the reason that's given is true of it.
+  claim every at, entry in result.entries {
+    match entry.verdict {
+      :inside(pair, _) | :outlier(pair) => backbone.has_angles(model, at, pair)
+      :unusable(reason) => backbone.has_fault(model, at, reason)
+    }
+  }
+
+  // The grid is made from all of these references with these settings, which the legend reports.
+  claim result.grid == Grid(references, settings.bins, settings.smoothing)
+  claim identical(result.smoothing, settings.smoothing)
+  claim result.reference_count == references.size
+
+  // Each chosen share has one region, and there are no others.
   claim every share in settings.shares { result.regions.any(region => region.share == share) }
+  claim every region in result.regions { settings.shares.has(region.share) }
+  claim is_in_order(result.regions)
+
+  // Each region counts the references that it holds, and they're at least its share.
+  claim every region in result.regions {
+    region.held == references.count(pair => region.holds(result.grid, pair))
+  }
+
   claim every region in result.regions {
     references.count(pair => region.holds(result.grid, pair)) * 10_000
       >= region.share.units * references.size
@@ -69,13 +139,18 @@ pub fn Survey.new(model: [Residue], references: [Pair], settings: Settings) -> S
       < region.share.units * references.size
   }
 
-  // An outlier is in none of the regions, and any other plotted residue is in the one it names.
+  // An outlier is in none of the regions, and any other plotted residue names the smallest share
+  // whose region holds it.
   claim every entry in result.entries { is_fair(entry.verdict, result.grid, result.regions) }
 
+  // However the regions are found, no ordinary residue is flagged and no unusual one is passed.
+  // It's an outlier just when every chosen share of the references is in denser places than it is.
+  claim every entry in result.entries {
+    is_flagged_rightly(entry.verdict, settings.shares, result.grid, references)
+  }
+
   grid = Grid(references, settings.bins, settings.smoothing)
-  var shares = settings.shares.sorted()
-  shares.dedup()
-  shaded = shares.map(share => Region(grid, references, share))
+  shaded = regions_for(settings.shares, grid, references)
   entries = List.filled_by(model.size, at => Entry {
     residue: model[at],
     verdict: match backbone.measure(model, at) {
@@ -83,6 +158,12 @@ pub fn Survey.new(model: [Residue], references: [Pair], settings: Settings) -> S
       :unusable(reason) => :unusable(reason)
     },
   })
+
+  prove every entry in entries {
+    is_flagged_rightly(entry.verdict, settings.shares, grid, references)
+  } by {
+    fair_is_flagged_rightly(entry.verdict, settings.shares, grid, shaded, references)
+  }
 
   Survey {
     grid,

@@ -1,0 +1,37 @@
+// Why judging by the regions is the same as counting the references in denser places.
+part of survey
+
+spec fn is_right_size(region: Region, grid: Grid, references: [Pair]) -> Bool {
+  references.count(pair => grid.density_at(pair) > region.level) * 10_000
+    < region.share.units * references.size
+    <= references.count(pair => grid.density_at(pair) >= region.level) * 10_000
+}
+
+proof fn outside_is_outranked(pair: Pair, region: Region, grid: Grid, references: [Pair]) {
+  require is_right_size(region, grid, references)
+  claim region.holds(grid, pair) != is_outranked(pair, region.share, grid, references)
+}
+
+proof fn fair_is_flagged_rightly(
+  verdict: Verdict,
+  shares: [Share],
+  grid: Grid,
+  shaded: [Region],
+  references: [Pair],
+) {
+  require is_fair(verdict, grid, shaded)
+  require every share in shares { shaded.any(region => region.share == share) }
+  require every region in shaded {
+    shares.has(region.share) and is_right_size(region, grid, references)
+  }
+
+  claim is_flagged_rightly(verdict, shares, grid, references)
+
+  if verdict is :inside(pair, _) | :outlier(pair) {
+    prove every region in shaded {
+      region.holds(grid, pair) != is_outranked(pair, region.share, grid, references)
+    } by {
+      outside_is_outranked(pair, region, grid, references)
+    }
+  }
+}

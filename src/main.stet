@@ -9,6 +9,15 @@ import ./regions { Percent, Share }
 import ./survey { Settings, Survey }
 import ./tables
 
+// An input is never overwritten: nothing is saved until it's known not to be a file that was read.
+claim before io.save_or_print(out, _) {
+  if out is some(saved) {
+    every io.read_text(input, _) returned _ { io.is_same_file(saved, input) returned false }
+  }
+}
+
+claim never uses files except [io.read_text, io.is_same_file, io.save_or_print]
+
 // Makes a Ramachandran plot of a protein model, shaded by your own reference angles.
 data Options {
   // a table with the columns chain, number, name, n_x, n_y, n_z, ca_x, ca_y, ca_z, c_x, c_y, c_z
@@ -63,6 +72,21 @@ fn refuse_to_overwrite(out: Path, input: Path) {
 }
 
 fn run(options: Options) {
+  // Both inputs are read before anything is saved, so the rule above covers them.
+  claim before io.save_or_print(_, _) {
+    io.read_text(options.model.path(), _) returned _
+      and io.read_text(options.references.path(), _) returned _
+  }
+
+  // The survey gets the tables as they were read, and the settings that were asked for.
+  claim before Survey.new(residues, pairs, chosen) {
+    (any tables.read_model(_) returned found { identical(found, residues) })
+      and tables.read_references(_) returned pairs
+      and chosen.shares == options.shares.list
+      and chosen.bins == options.bins
+      and identical(chosen.smoothing, options.smoothing)
+  }
+
   model = read_table(options.model.path(), options.model.text(), tables.read_model)
   references =
     read_table(options.references.path(), options.references.text(), tables.read_references)

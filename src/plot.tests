@@ -1,6 +1,6 @@
 import ./backbone
 import ./picture { Picture, Spot, numbers_in }
-import ./samples { chain_with, helix }
+import ./samples { Damage, chain_with, damaged_chain, helix }
 import ./survey { Settings }
 
 type FewBins = Int where 1 <= it <= 24
@@ -106,23 +106,10 @@ test "a name can't add markup to the picture" {
   expect not svg.contains("<script>") and not svg.contains("\u{1}")
 }
 
-type Damage = intact | lose_n | lose_ca | lose_c | stray_ca | other_chain
-
 test "every residue is plotted once or listed with a reason, and every outlier is named" (
   residues: List<(Pair, Damage)>,
 ) {
-  var model = chain_with(residues.map(residue => residue.0))
-  for at, edit residue in model {
-    match residues[at].1 {
-      :intact => {}
-      :lose_n => residue.atoms.n = none
-      :lose_ca => residue.atoms.ca = none
-      :lose_c => residue.atoms.c = none
-      :stray_ca => residue.atoms.ca = residue.atoms.c
-      :other_chain => residue.chain = "B"
-    }
-  }
-
+  model = damaged_chain(residues)
   svg = svg_of(model, [helix])
   named = between(svg, ">Outliers (", ">Not plotted (")
   omitted = between(svg, ">Not plotted (", "</g>")

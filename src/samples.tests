@@ -33,3 +33,21 @@ pub fn chain_with(pairs: [Pair]) -> List<Residue> {
 pub const helix = Pair { phi: -6000, psi: -4500 }
 
 pub fn helix_of(size: Size) -> List<Residue> { chain_with(List.filled(size, helix)) }
+
+pub type Damage = intact | lose_n | lose_ca | lose_c | stray_ca | other_chain
+
+pub fn damaged_chain(residues: [(Pair, Damage)]) -> List<Residue> {
+  var model = chain_with(residues.map(residue => residue.0))
+  for at, edit residue in model {
+    match residues[at].1 {
+      :intact => {}
+      :lose_n => residue.atoms.n = none
+      :lose_ca => residue.atoms.ca = none
+      :lose_c => residue.atoms.c = none
+      :stray_ca => residue.atoms.ca = residue.atoms.c
+      :other_chain => residue.chain = "B"
+    }
+  }
+
+  model
+}

@@ -103,7 +103,6 @@ fn histogram(references: [Pair], bins: Bins) -> List<List<Int>> {
 
   var rows = List.filled(bins, List.filled(bins, 0))
   for at, pair in references {
-    invariant is_square(rows, bins)
     invariant every row in 0..bins {
       every column in 0..bins {
         rows[row][column] == count_in(references[..at], bins, row, column)

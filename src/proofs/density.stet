@@ -67,8 +67,6 @@ proof fn spreads_each_item<T: Exact>(
 proof fn one_term(size: Int, at: Int, term: Int) {
   require 0 <= at < size
   claim range_list(0, size).sum(cell => if at == cell { term } else { 0 }) == term
-
-  sum_differs_at(range_list(0, size), at, cell => if at == cell { term } else { 0 }, _ => 0)
 }
 
 // `line` is one column after the first pass.

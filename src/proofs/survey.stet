@@ -7,11 +7,6 @@ spec fn is_right_size(region: Region, grid: Grid, references: [Pair]) -> Bool {
     <= references.count(pair => grid.density_at(pair) >= region.level) * 10_000
 }
 
-proof fn outside_is_outranked(pair: Pair, region: Region, grid: Grid, references: [Pair]) {
-  require is_right_size(region, grid, references)
-  claim region.holds(grid, pair) != is_outranked(pair, region.share, grid, references)
-}
-
 proof fn fair_is_flagged_rightly(
   verdict: Verdict,
   shares: [Share],
@@ -26,12 +21,4 @@ proof fn fair_is_flagged_rightly(
   }
 
   claim is_flagged_rightly(verdict, shares, grid, references)
-
-  if verdict is :inside(pair, _) | :outlier(pair) {
-    prove every region in shaded {
-      region.holds(grid, pair) != is_outranked(pair, region.share, grid, references)
-    } by {
-      outside_is_outranked(pair, region, grid, references)
-    }
-  }
 }

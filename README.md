@@ -46,22 +46,40 @@ a few thousand. With only a handful, the regions shrink to specks, and the comma
     -120.4,138.0
 
 ## What's proved, and what's tested
-These are proved, for any residues and references once they've been read:
-- Every residue gets one verdict. It's never given angles beside a break, and elsewhere it's only
-  left out with the reason that its atoms are in a line.
-- Each chosen share has a region that holds at least that share of the references, and no higher
-  density level would.
-- An outlier is in no region, and any other plotted residue is in the region that it's given.
+These are proved, for any residues and references once they've been read, and any settings:
+- Every residue gets one verdict, and it's never given angles beside a break.
+- A residue that's given angles gets the twists about its own N-CA and CA-C bonds. The formula for a
+  twist is only tested.
+- The reason for leaving a residue out is true of it, down to which bond is wrong and its length.
+  Away from a break, the only reason is that three of its atoms are within about 1° of a line.
+- Each cell of the grid is a sum over all the references, weighed by their distance along each axis,
+  going the shorter way around. Sliding the references over the edges by whole cells slides the grid
+  and changes nothing else. That the weights are a Gaussian's is only tested.
+- Each chosen share has one region, and there are no others. It holds at least that share of the
+  references, no higher density level would, and its count of them is right.
+- An outlier is in no region, and any other residue with angles is given the smallest share whose
+  region holds it. So a residue is an outlier just when the largest chosen share of the references,
+  or more, are in denser cells than its own.
 - The cells that are picked for shading are exactly those in which a residue counts as inside.
-- Smoothing one row or column weighs each cell by its distance the shorter way around.
+- The residues are judged with the shares, smoothing and bins that the options hold, against all the
+  references that were read.
+- The command writes no file but its result, and saves that only after the system has said that it's
+  neither input. That doesn't cover another program moving files meanwhile, or the shell's `>`.
 
-These are only tested:
-- The angles' values and signs, on chains built to known angles and on a piece of crambin.
-- The Gaussian's weights and the finished grid, against a direct sum, and by sliding the references
-  over the edges.
-- The SVG's text: that each residue is drawn once or listed, that each outlier is named, and that a
-  mark is red just when it's off the shading. test/large.py checks this on 50,000 residues.
-- Reading the tables, writing the CSV, placing the labels, and refusing to overwrite an input.
+The proofs stop at the verdicts and the cells, so all that's read or written as text is only tested:
+- Reading the tables and the options.
+- The picture, which the tests read back by its own axis labels and legend. Each residue is drawn
+  once at its angles or listed with its reason, each outlier is named, each place has the color of
+  the smallest share that holds it, and a mark is red just when it's off the shading. test/large.py
+  checks the marks and the lists for 50,000 residues.
+- The CSV, which has to agree with the picture, and the placing of the labels.
+- The styles and the layout, against one saved picture in src/golden/. No test runs a browser.
+
+The two formulas that the proofs take as given are tested like this:
+- The twists' values and signs, on chains built to known angles, on a piece of crambin, and by
+  another formula in test/large.py.
+- The Gaussian's weights, for settings across their whole ranges. test/shading.py also works out
+  every shaded cell by a direct sum, with the default options and on the finest grid.
 
 Indexes and overflow are checked at run time where they aren't proved. A million residues and ten
 million references take about 4 seconds and 1 GB, or 10 seconds on the finest grid.

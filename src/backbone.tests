@@ -39,6 +39,13 @@ test "two chains aren't joined, even if they touch" {
   expect outcomes(model) == [first, "ok", last, first, "ok", last]
 }
 
+test "a chain that's interrupted by another's row doesn't start or end there" {
+  var model = helix_of(6)
+  model.insert(3, Residue { ..model[0], chain: "B" })
+  reasons = outcomes(model)
+  expect reasons[2] != last and reasons[4] != first
+}
+
 test "a jump in the numbering isn't a break if the bond is there" {
   var model = helix_of(3)
   model[2].number = "40"

@@ -133,8 +133,8 @@ pub spec fn has_fault(model: [Residue], at: Int, reason: Reason) -> Bool {
     :missing_atoms(atoms) => {
       identical(atoms, model[at].atoms) and (n is none or ca is none or c is none)
     }
-    :chain_start => is_chain_boundary(model, at)
-    :chain_end => is_chain_boundary(model, at + 1)
+    :chain_start => every earlier in 0..at { model[earlier].chain != model[at].chain }
+    :chain_end => every later in at + 1..model.size { model[later].chain != model[at].chain }
     :previous_lacks_c => not is_chain_boundary(model, at) and previous_c is none
     :next_lacks_n => not is_chain_boundary(model, at + 1) and next_n is none
     :broken(:before, length) => is_bad_bond(previous_c, n, length)

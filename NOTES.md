@@ -25,6 +25,7 @@
 - Cells of equal density are shaded together, so a region may hold more than its share. The legend
   gives the real counts.
 - Neighbors are adjacent rows. Rows aren't sorted, and a cyclic peptide's ends aren't joined.
+  Where the chain changes, the reason is that the neighbor is in another chain.
 - A residue with only one of its two angles isn't plotted, and neither angle is reported. If it has
   several faults, one is given.
 - A twist is undefined if three of its atoms are within about 1° of a straight line.

@@ -19,11 +19,14 @@ pub table Bond | atoms: Str {
   after        | "its C and the next N"
 }
 
-// Why a residue can't be plotted.
+// Why a residue can't be plotted. A change of chain isn't called a start or an end, since a chain's
+// rows needn't all be together.
 pub type Reason =
   | missing_atoms(Atoms)
   | chain_start
   | chain_end
+  | previous_in_other_chain
+  | next_in_other_chain
   | previous_lacks_c
   | next_lacks_n
   | broken(Bond, length: F64)
@@ -37,6 +40,8 @@ pub fn Reason.text(self) -> Text {
     }
     :chain_start => "first in its chain, so it has no phi"
     :chain_end => "last in its chain, so it has no psi"
+    :previous_in_other_chain => "the previous residue is in another chain"
+    :next_in_other_chain => "the next residue is in another chain"
     :previous_lacks_c => "the previous residue is missing C"
     :next_lacks_n => "the next residue is missing N"
     :broken(bond, length) => {
@@ -135,6 +140,8 @@ pub spec fn has_fault(model: [Residue], at: Int, reason: Reason) -> Bool {
     }
     :chain_start => every earlier in 0..at { model[earlier].chain != model[at].chain }
     :chain_end => every later in at + 1..model.size { model[later].chain != model[at].chain }
+    :previous_in_other_chain => at > 0 and model[at - 1].chain != model[at].chain
+    :next_in_other_chain => at < model.size - 1 and model[at + 1].chain != model[at].chain
     :previous_lacks_c => not is_chain_boundary(model, at) and previous_c is none
     :next_lacks_n => not is_chain_boundary(model, at + 1) and next_n is none
     :broken(:before, length) => is_bad_bond(previous_c, n, length)
@@ -162,8 +169,10 @@ pub fn measure(model: [Residue], at: Size) -> Measurement {
   residue = model[at]
   Atoms { n: some(n), ca: some(ca), c: some(c) } =
     residue.atoms else return :unusable(:missing_atoms(residue.atoms))
-  if at == 0 or model[at - 1].chain != residue.chain { return :unusable(:chain_start) }
-  if at == model.size - 1 or model[at + 1].chain != residue.chain { return :unusable(:chain_end) }
+  if at == 0 { return :unusable(:chain_start) }
+  if model[at - 1].chain != residue.chain { return :unusable(:previous_in_other_chain) }
+  if at == model.size - 1 { return :unusable(:chain_end) }
+  if model[at + 1].chain != residue.chain { return :unusable(:next_in_other_chain) }
   previous_c = model[at - 1].atoms.c else return :unusable(:previous_lacks_c)
   next_n = model[at + 1].atoms.n else return :unusable(:next_lacks_n)
 

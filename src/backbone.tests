@@ -3,6 +3,8 @@ import ./samples { chain_with, helix_of }
 
 const first = "first in its chain, so it has no phi"
 const last = "last in its chain, so it has no psi"
+const after_other = "the previous residue is in another chain"
+const before_other = "the next residue is in another chain"
 
 fn outcomes(model: [Residue]) -> List<Text> {
   List.filled_by(model.size, at => match measure(model, at) {
@@ -36,14 +38,13 @@ test "the ends of a chain have no pair" {
 test "two chains aren't joined, even if they touch" {
   var model = helix_of(6)
   for edit residue in model[3..] { residue.chain = "B" }
-  expect outcomes(model) == [first, "ok", last, first, "ok", last]
+  expect outcomes(model) == [first, "ok", before_other, after_other, "ok", last]
 }
 
 test "a chain that's interrupted by another's row doesn't start or end there" {
   var model = helix_of(6)
   model.insert(3, Residue { ..model[0], chain: "B" })
-  reasons = outcomes(model)
-  expect reasons[2] != last and reasons[4] != first
+  expect outcomes(model) == [first, "ok", before_other, after_other, after_other, "ok", last]
 }
 
 test "a jump in the numbering isn't a break if the bond is there" {

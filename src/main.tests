@@ -105,7 +105,7 @@ test "the result is a picture unless a table is asked for" with scenarios {
   })
 }
 
-// This made-up model has every reason for leaving a residue out. Its picture was checked by eye in
+// This made-up model has every fault that a single chain can. Its picture was checked by eye in
 // a browser, which covers what the other tests can't see, such as styles and the size of the page.
 // If you mean to change the picture, make it again with the same options, and look at it.
 const golden_model: Str = embed "golden/model.csv"

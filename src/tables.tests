@@ -23,6 +23,19 @@ test "columns may be in any order and case, and the chain may be left out" {
   expect read_model(text) == [Residue { ..glycine(), chain: "" }]
 }
 
+test "extra columns may share a name" {
+  expect read_model(header.replace("\n", ",b,b,B\n") + row.replace("\n", ",20,21,22\n"))
+    == [glycine()]
+}
+
+test "an extra column may hold another separator" {
+  text = each(
+    "pdb, chain, number, name\tphi\tpsi\n1crn, A, 2, THR\t1\t2\n",
+    "a|b|c|d,phi,psi\n1|2|3|4,1,2\n",
+  )
+  expect read_references(text) == [Pair { phi: 100, psi: 200 }]
+}
+
 test "an atom with three empty cells is missing" {
   atoms = read_model(header + "A,1,GLY,1,2,3,,,,7,8,9\n")[0].atoms
   expect atoms.ca is none and atoms.n is not none and atoms.c is not none

@@ -36,6 +36,55 @@ test "an extra column may hold another separator" {
   expect read_references(text) == [Pair { phi: 100, psi: 200 }]
 }
 
+// What the names and cells of extra columns are made of.
+table Piece | text: Str {
+  letter    | "b"
+  capital   | "B"
+  digit     | "1"
+  space     | " "
+  comma     | ","
+  tab       | "\t"
+  semicolon | ";"
+  bar       | "|"
+  quote     | `"`
+  newline   | "\n"
+}
+
+data Extra { place: u8, name: List<Piece>, cell: List<Piece> }
+
+// Writes a table of one row, with the extra columns put in among its own.
+fn with_extras(names: Str, cells: Str, extras: [Extra], separator: csv.Separator) -> Text {
+  var top = copy csv.rows(names, ',')[0], bottom = copy csv.rows(cells, ',')[0]
+  for extra in extras {
+    at = Int(extra.place) % (top.size + 1)
+    top.insert(at, extra.name.map(piece => piece.text).join(""))
+    bottom.insert(at, extra.cell.map(piece => piece.text).join(""))
+  }
+
+  var out = csv.Writer.for_programs(separator)
+  out.write_row(top)
+  out.write_row(bottom)
+  out.take_text()
+}
+
+test "whatever extra columns a table has, it reads the same" (extras: List<Extra>) {
+  separator: csv.Separator = each(',', '\t', ';')
+  expect read_model(with_extras(header, row, extras, separator)) == [glycine()]
+  expect read_references(with_extras("phi,psi", "1,2", extras, separator))
+    == [Pair { phi: 100, psi: 200 }]
+}
+
+test "a column that's used can't be given twice" {
+  name = each("chain", "name", "CA_X", " c_z")
+  expect model_problem(header.replace("\n", ",{name}\n") + row.replace("\n", ",1\n"))
+    == "1: two columns have the same name"
+}
+
+test "a row has just as many cells as the header" {
+  expect model_problem(header + each(row.replace("\n", ",\n"), row.replace(",-9.5", "")))
+    == "2: a row has a different number of cells than the header"
+}
+
 test "an atom with three empty cells is missing" {
   atoms = read_model(header + "A,1,GLY,1,2,3,,,,7,8,9\n")[0].atoms
   expect atoms.ca is none and atoms.n is not none and atoms.c is not none

@@ -30,7 +30,8 @@
   several faults, one is given.
 - A twist is undefined if three of its atoms are within about 1° of a straight line.
 - A whole table is refused, with the line, for a cell that isn't a number, an atom with only some of
-  its coordinates, a repeated chain and number (as with alternate conformations), or no rows.
+  its coordinates, a repeated chain and number (as with alternate conformations), or no rows. So is
+  one that repeats a column that's used, or has a stray quote or a row of the wrong length.
 - A reference angle of 360° or more, either way, is refused, since programs write 360 or 999 for an
   undefined angle.
 - A share is above 0 and up to 100, with at most two decimals. Their order and repeats don't matter.

@@ -10,23 +10,57 @@ fn bad_csv(error: csv.ParseError) -> BadTable {
   BadTable { line: error.line, problem: "{error.kind.message()}" }
 }
 
-// Calls `handle` for each row after the header, which has to have the `required` columns.
-fn each_row(text: Str, required: [Text], handle: fn(csv.Reader) fails BadTable) {
-  var rows = csv.named_reader(text, csv.guess_separator(text)) catch e { fail bad_csv(e) }
-  rows.rename_columns(name => name.trim().lower_ascii()) catch e { fail bad_csv(e) }
-  absent = required.filter(name => not rows.names.has(name))
+fn column_names(header: [Text]) -> List<Text> { header.map(name => name.trim().lower_ascii()) }
+
+fn has_columns(text: Str, separator: csv.Separator, columns: [Text]) -> Bool {
+  var rows = csv.reader(text, separator)
+  _ = rows.next() catch _ { return false }
+  names = column_names(rows.row)
+  columns.all(column => names.has(column))
+}
+
+const separators: List<csv.Separator> = [',', '\t', ';']
+
+// What's in the extra columns can mislead a guess, so the header has the last word.
+fn find_separator(text: Str, required: [Text]) -> csv.Separator {
+  guess = csv.guess_separator(text)
+  if has_columns(text, guess, required) { return guess }
+  separators.first_where(separator => has_columns(text, separator, required)) else guess
+}
+
+data Row { line: Int, names: [Text], cells: [Text] }
+
+fn Row.get(self, column: Str) -> Str? { @cells[try @names.find(column)] }
+
+// Calls `handle` for each row after the header, which has to have the `required` columns. Only
+// those and the `optional` ones need names of their own.
+fn each_row(text: Str, required: [Text], optional: [Text], handle: fn(Row) fails BadTable) {
+  var rows = csv.reader(text, find_separator(text, required))
+  _ = rows.next() catch e { fail bad_csv(e) }
+  names = column_names(rows.row)
+  if (required + optional).any(column => names.count(name => name == column) > 1) {
+    fail bad_csv(csv.ParseError { line: rows.line, kind: :duplicate_column })
+  }
+
+  absent = required.filter(column => not names.has(column))
   if not absent.is_empty() {
     fail BadTable { line: rows.line, problem: "the header lacks {absent.join(", ")}" }
   }
 
-  while rows.next() catch e { fail bad_csv(e) } { handle(rows) }
+  while rows.next() catch e { fail bad_csv(e) } {
+    if rows.row.size != names.size {
+      fail bad_csv(csv.ParseError { line: rows.line, kind: :wrong_cell_count })
+    }
+
+    handle(Row { line: rows.line, names, cells: rows.row })
+  }
 }
 
-fn cell(row: csv.Reader, column: Str) -> Text {
+fn cell(row: Row, column: Str) -> Text {
   (row.get(column) else panic("the header was checked for this column")).trim()
 }
 
-fn filled_cell(row: csv.Reader, column: Str) -> Text {
+fn filled_cell(row: Row, column: Str) -> Text {
   text = cell(row, column)
   if text.is_empty() {
     fail BadTable { line: row.line, problem: "{column} is empty" }
@@ -35,13 +69,13 @@ fn filled_cell(row: csv.Reader, column: Str) -> Text {
   text
 }
 
-fn number_cell(row: csv.Reader, column: Str) -> F64 {
+fn number_cell(row: Row, column: Str) -> F64 {
   filled_cell(row, column).to_float()
     else fail BadTable { line: row.line, problem: "{column} isn't a number" }
 }
 
 // An atom is missing if all three of its cells are empty.
-fn read_atom(row: csv.Reader, atom: Str) -> Point? {
+fn read_atom(row: Row, atom: Str) -> Point? {
   (x, y, z) = ("{atom}_x", "{atom}_y", "{atom}_z")
   if [x, y, z].all(column => cell(row, column).is_empty()) { return none }
   vec3(number_cell(row, x), number_cell(row, y), number_cell(row, z))
@@ -55,7 +89,7 @@ const model_columns: List<Text> = [
 // plotted twice, or else we'd have to guess which row was meant.
 pub fn read_model(text: Str) -> List<Residue> {
   var model = List<Residue>(), lines = Map<(Text, Text), Int>()
-  each_row(text, model_columns, row => {
+  each_row(text, model_columns, ["chain"], row => {
     residue = Residue {
       chain: (row.get("chain") else "").trim(),
       number: filled_cell(row, "number"),
@@ -83,7 +117,7 @@ pub fn read_model(text: Str) -> List<Residue> {
 // Tables may run from -180 to 180 or from 0 to 360. A full turn or more is refused, because
 // programs write 360 or 999 for an angle that's undefined, and wrapping those would invent
 // references.
-fn angle_cell(row: csv.Reader, column: Str) -> Angle {
+fn angle_cell(row: Row, column: Str) -> Angle {
   degrees = number_cell(row, column)
   if degrees.abs() >= 360.0 {
     problem = "{column} must be above -360 and below 360; leave out rows with an undefined angle"
@@ -97,7 +131,7 @@ pub fn read_references(text: Str) -> List<Pair> {
   claim if succeeds { result.size > 0 }
 
   var references = List<Pair>()
-  each_row(text, ["phi", "psi"], row => {
+  each_row(text, ["phi", "psi"], [], row => {
     references.push(Pair { phi: angle_cell(row, "phi"), psi: angle_cell(row, "psi") })
   })
 

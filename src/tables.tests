@@ -137,3 +137,5 @@ test "a mistake in the references is reported with its line" {
   expect reference_problem("phi,psi\n1,2\n{each("360", "-360", "999", "1e300")},0\n")
     .starts_with("3: phi must be above -360 and below 360")
 }
+
+expect reference_problem("\n\nphi,psi\n") == "3: no angles follow the header"

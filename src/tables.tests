@@ -139,3 +139,11 @@ test "a mistake in the references is reported with its line" {
 }
 
 expect reference_problem("\n\nphi,psi\n") == "3: no angles follow the header"
+
+test "blank lines above a table move any mistake down by as many lines" (blanks: u8) {
+  above = "\n".repeat(blanks)
+  (model, model_line) = each((header, 1), ("x\n", 1), (header + "A\n", 2), (header + row + row, 3))
+  (pairs, pairs_line) = each(("phi,psi\n", 1), ("\"\n", 1), ("phi,psi\n1,2\n3,x\n", 3))
+  expect model_problem(above + model).starts_with("{model_line + blanks}: ")
+  expect reference_problem(above + pairs).starts_with("{pairs_line + blanks}: ")
+}

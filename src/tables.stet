@@ -33,18 +33,18 @@ data Row { line: Int, names: [Text], cells: [Text] }
 fn Row.get(self, column: Str) -> Str? { @cells[try @names.find(column)] }
 
 // Calls `handle` for each row after the header, which has to have the `required` columns. Only
-// those and the `optional` ones need names of their own.
-fn each_row(text: Str, required: [Text], optional: [Text], handle: fn(Row) fails BadTable) {
+// those and the `optional` ones need names of their own. Returns the header's line.
+fn each_row(text: Str, required: [Text], optional: [Text], handle: fn(Row) fails BadTable) -> Int {
   var rows = csv.reader(text, find_separator(text, required))
   _ = rows.next() catch e { fail bad_csv(e) }
-  names = column_names(rows.row)
+  (names, header_line) = (column_names(rows.row), rows.line)
   if (required + optional).any(column => names.count(name => name == column) > 1) {
-    fail bad_csv(csv.ParseError { line: rows.line, kind: :duplicate_column })
+    fail bad_csv(csv.ParseError { line: header_line, kind: :duplicate_column })
   }
 
   absent = required.filter(column => not names.has(column))
   if not absent.is_empty() {
-    fail BadTable { line: rows.line, problem: "the header lacks {absent.join(", ")}" }
+    fail BadTable { line: header_line, problem: "the header lacks {absent.join(", ")}" }
   }
 
   while rows.next() catch e { fail bad_csv(e) } {
@@ -54,6 +54,8 @@ fn each_row(text: Str, required: [Text], optional: [Text], handle: fn(Row) fails
 
     handle(Row { line: rows.line, names, cells: rows.row })
   }
+
+  header_line
 }
 
 fn cell(row: Row, column: Str) -> Text {
@@ -89,7 +91,7 @@ const model_columns: List<Text> = [
 // plotted twice, or else we'd have to guess which row was meant.
 pub fn read_model(text: Str) -> List<Residue> {
   var model = List<Residue>(), lines = Map<(Text, Text), Int>()
-  each_row(text, model_columns, ["chain"], row => {
+  header_line = each_row(text, model_columns, ["chain"], row => {
     residue = Residue {
       chain: (row.get("chain") else "").trim(),
       number: filled_cell(row, "number"),
@@ -108,7 +110,7 @@ pub fn read_model(text: Str) -> List<Residue> {
   })
 
   if model.is_empty() {
-    fail BadTable { line: 1, problem: "no residues follow the header" }
+    fail BadTable { line: header_line, problem: "no residues follow the header" }
   }
 
   model
@@ -131,12 +133,12 @@ pub fn read_references(text: Str) -> List<Pair> {
   claim if succeeds { result.size > 0 }
 
   var references = List<Pair>()
-  each_row(text, ["phi", "psi"], [], row => {
+  header_line = each_row(text, ["phi", "psi"], [], row => {
     references.push(Pair { phi: angle_cell(row, "phi"), psi: angle_cell(row, "psi") })
   })
 
   if references.is_empty() {
-    fail BadTable { line: 1, problem: "no angles follow the header" }
+    fail BadTable { line: header_line, problem: "no angles follow the header" }
   }
 
   references

@@ -31,6 +31,11 @@ expect_exit 2 "$PROGRAM" model refs -o soft
 expect_exit 2 "$PROGRAM" model refs -o hard
 cmp refs original
 
+# An output that can't even be looked at is one that can't be written.
+ln -s loop loop
+expect_exit 3 "$PROGRAM" model refs -o loop
+expect_exit 3 "$PROGRAM" model refs -o "$(printf '%0300d' 0)"
+
 expect_exit 2 "$PROGRAM" missing refs
 expect_text err 'no such file or folder'
 

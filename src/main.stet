@@ -87,6 +87,9 @@ fn run(options: Options) {
       and identical(chosen.smoothing, options.smoothing)
   }
 
+  // A file is only blamed if it's an input that couldn't be read, or would be overwritten.
+  claim if fails :bad_file(_) { io.read_text failed or io.is_same_file returned true }
+
   model = read_table(options.model.path(), options.model.text(), tables.read_model)
   references =
     read_table(options.references.path(), options.references.text(), tables.read_references)

@@ -67,7 +67,7 @@ fn read_table<T: Owned>(path: Path, name: Str, parse: fn(Str) -> T fails tables.
 }
 
 fn refuse_to_overwrite(out: Path, input: Path) {
-  is_input = io.is_same_file(out, input) catch e { fail Failure.bad_file(e.unquoted()) }
+  is_input = io.is_same_file(out, input) catch e { fail Failure.write_failed(e.unquoted()) }
   if is_input { fail Failure.bad_file("--out is one of the input files") }
 }
 

@@ -31,6 +31,10 @@ expect_exit 2 "$PROGRAM" model refs -o soft
 expect_exit 2 "$PROGRAM" model refs -o hard
 cmp refs original
 
+# The shell can aim standard output at an input without emptying it first.
+expect_exit 2 sh -c '"$PROGRAM" model refs >> refs'
+cmp refs original
+
 # An output that can't even be looked at is one that can't be written.
 ln -s loop loop
 expect_exit 3 "$PROGRAM" model refs -o loop

@@ -9,6 +9,8 @@ import ./regions { Percent, Share }
 import ./survey { Settings, Survey }
 import ./tables
 
+const standard_output: Path = "/dev/stdout"
+
 // An input is never overwritten: nothing is saved until it's known not to be a file that was read.
 claim before io.save_or_print(out, _) {
   if out is some(saved) {
@@ -16,7 +18,21 @@ claim before io.save_or_print(out, _) {
   }
 }
 
-claim never uses files except [io.read_text, io.is_same_file, io.save_or_print]
+// Nor is anything printed into one. If the system says that standard output is a file, it has to
+// say that it's no input too.
+claim before io.save_or_print(out, _) {
+  if out is none { io.stat(standard_output) called }
+}
+
+claim before io.save_or_print(out, _) {
+  if out is none and io.stat(standard_output) returned some(io.Stat { kind: :file, .. }) {
+    every io.read_text(input, _) returned _ {
+      io.is_same_file(standard_output, input) returned false
+    }
+  }
+}
+
+claim never uses files except [io.read_text, io.stat, io.is_same_file, io.save_or_print]
 
 // Makes a Ramachandran plot of a protein model, shaded by your own reference angles.
 data Options {

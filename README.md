@@ -64,7 +64,9 @@ These are proved, for any residues and references once they've been read, and an
 - The residues are judged with the shares, smoothing and bins that the options hold, against all the
   references that were read.
 - The command writes no file but its result, and saves that only after the system has said that it's
-  neither input. That doesn't cover another program moving files meanwhile, or the shell's `>`.
+  neither input. The same goes for printing, whenever the system says that standard output is a
+  file, as with `>>`. That doesn't cover another program moving files meanwhile, or the shell's `>`,
+  which empties the file before the command starts.
 
 The proofs stop at the verdicts and the cells, so all that's read or written as text is only tested:
 - Reading the tables and the options.

@@ -82,9 +82,16 @@ fn read_table<T: Owned>(path: Path, name: Str, parse: fn(Str) -> T fails tables.
   parse(text) catch e { fail Failure.bad_table("{name}:{e.line}: {e.problem}") }
 }
 
-fn refuse_to_overwrite(out: Path, input: Path) {
+// A terminal may well be an input too, so only a regular file counts. If the system won't say, the
+// result is still printed.
+fn is_printing_to_a_file() -> Bool {
+  found = io.stat(standard_output) catch _ { return false }
+  found is some(io.Stat { kind: :file, .. })
+}
+
+fn refuse_to_overwrite(out: Path, name: Str, input: Path) {
   is_input = io.is_same_file(out, input) catch e { fail Failure.write_failed(e.unquoted()) }
-  if is_input { fail Failure.bad_file("--out is one of the input files") }
+  if is_input { fail Failure.bad_file("{name} is one of the input files") }
 }
 
 fn run(options: Options) {
@@ -110,8 +117,11 @@ fn run(options: Options) {
   references =
     read_table(options.references.path(), options.references.text(), tables.read_references)
   if options.out is some(out) {
-    refuse_to_overwrite(out.path(), options.model.path())
-    refuse_to_overwrite(out.path(), options.references.path())
+    refuse_to_overwrite(out.path(), "--out", options.model.path())
+    refuse_to_overwrite(out.path(), "--out", options.references.path())
+  } else if is_printing_to_a_file() {
+    refuse_to_overwrite(standard_output, "standard output", options.model.path())
+    refuse_to_overwrite(standard_output, "standard output", options.references.path())
   }
 
   settings = Settings {

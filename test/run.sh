@@ -33,7 +33,20 @@ cmp refs original
 
 # The shell can aim standard output at an input without emptying it first.
 expect_exit 2 sh -c '"$PROGRAM" model refs >> refs'
+expect_text err 'standard output is one of the input files'
+cp model copy
+expect_exit 2 sh -c '"$PROGRAM" model refs --csv 1<> model'
 cmp refs original
+cmp model copy
+
+# A table may still be typed at the terminal that the result is printed on.
+python3 - <<'END'
+import os, pty, subprocess
+keyboard, terminal = pty.openpty()
+os.write(keyboard, b"phi,psi\n-60,-45\n\x04\x04")
+command = [os.environ["PROGRAM"], "model", "/dev/stdin", "--csv"]
+subprocess.run(command, stdin=terminal, stdout=terminal, stderr=terminal, check=True, timeout=60)
+END
 
 # An output that can't even be looked at is one that can't be written.
 ln -s loop loop

@@ -171,3 +171,13 @@ test "however long the lists are, each line has its own place on the page" {
     expect 808.0 < line.number("y") < page.number("height")
   }
 }
+
+// A digit is 0.556 of the font's size in Helvetica and in Arial, whether it's bold or not.
+test "a long title or name doesn't run off the page" {
+  (title, name) = each(("0".repeat(90), "ALA"), ("Title", "0".repeat(150)))
+  var model = samples.helix_of(1)
+  model[0].name = name
+  result = Survey(model, [helix], Settings { shares: [100], bins: 1, smoothing: 0.0 })
+  width = Picture(to_svg(result, title)).tags[0].number("width")
+  expect width > 84.0 + 0.556 * max(22.0 * F64(title.size), 13.0 * F64(name.size))
+}

@@ -181,3 +181,34 @@ test "a long title or name doesn't run off the page" {
   width = Picture(to_svg(result, title)).tags[0].number("width")
   expect width > 84.0 + 0.556 * max(22.0 * F64(title.size), 13.0 * F64(name.size))
 }
+
+// Widths in Arial as shares of the font's size, as Chromium measures them. A Chinese character is
+// square.
+table Glyph    | text: Str | plain: F64 | bold: F64 {
+  digit        | "0"       | 0.556      | 0.556
+  narrow       | "t"       | 0.278      | 0.333
+  small        | "n"       | 0.556      | 0.611
+  small_wide   | "m"       | 0.833      | 0.889
+  capital      | "O"       | 0.778      | 0.778
+  capital_wide | "W"       | 0.944      | 0.944
+  ampersand    | "&"       | 0.667      | 0.722
+  at_sign      | "@"       | 1.015      | 0.975
+  dash         | "—"       | 1.0        | 1.0
+  cyrillic     | "Ж"       | 0.923      | 0.904
+  chinese      | "蛋"      | 1.0        | 1.0
+}
+
+test "the title and the listed lines end on the page, whatever they're made of" (
+  title_size: u8,
+  name_size: u8,
+) {
+  glyph = each(Glyph.all)
+  var model = samples.helix_of(1)
+  model[0].name = glyph.text.repeat(name_size)
+  result = Survey(model, [helix], Settings { shares: [100], bins: 1, smoothing: 0.0 })
+  width = Picture(to_svg(result, glyph.text.repeat(title_size))).tags[0].number("width")
+  expect 84.0 + 22.0 * glyph.bold * F64(title_size) < width
+
+  // The rest of the line, with the reason, is under 240 pixels long.
+  expect 84.0 + 13.0 * glyph.plain * F64(name_size) + 240.0 < width
+}

@@ -38,4 +38,5 @@
 - There's a warning, in the picture too, if the region for a share below 100% holds every reference.
 - Glycine (GLY or G) is a triangle, and proline (PRO or P) is a square.
 - An outlier with no room for a label beside it is still named in the list, and by its tooltip.
+- The picture is 1,100 pixels wide, unless a long title or name needs more.
 - In the CSV, `region` is the smallest share whose region holds the residue.

@@ -9,7 +9,7 @@ import ./sections { Section }
 import ./survey { Survey }
 
 const style: Html = embed "style.html"
-const page_width = 1100.0
+const usual_width = 1100.0
 const margin = 24.0
 
 // Glycine and proline have shapes of their own, since their angles are often unlike the others'.
@@ -168,18 +168,25 @@ fn residue_lists(survey: Survey, top: F64) -> Section {
 
   var lists = Section(Position { x: frame.left, y: top })
   if survey.warning() is some(warning) { lists.add_note(warning) }
-  width = page_width - frame.left - margin
+  width = usual_width - frame.left - margin
   lists.add_list("Outliers", outliers, width)
   lists.add_list("Not plotted", omitted, width)
   lists
 }
 
+// The page grows to fit a long title or line. The title's font is 22 pixels and not 13, and a tenth
+// is added, since text may be bold or wider than its estimate.
+fn page_width(title: Str, lists: Section) -> F64 {
+  widest = max(sections.text_width(title) * 22.0 / 13.0, lists.widest)
+  max(usual_width, (frame.left + 1.1 * widest + margin).ceil())
+}
+
 pub fn to_svg(survey: Survey, title: Str) -> Text {
   key = legend(survey)
   lists = residue_lists(survey, top: max(frame.bottom + 72.0, key.bottom))
-  height = lists.bottom + margin
+  (width, height) = (page_width(title, lists), lists.bottom + margin)
   picture: Html = """
-    <svg xmlns="http://www.w3.org/2000/svg" width="{page_width}" height="{height}" viewBox="0 0 {page_width} {height}">
+    <svg xmlns="http://www.w3.org/2000/svg" width="{width}" height="{height}" viewBox="0 0 {width} {height}">
     <title>{title}</title>
     {style}<rect width="100%" height="100%" fill="#fff"/>
     <text class="title" x="{frame.left}" y="42">{title}</text>

@@ -11,7 +11,8 @@ pub fn text_width(text: Str) -> F64 {
   for char in text.chars {
     width += match char {
       ' ' | ':' | ',' | '.' | 'i' | 'l' | 't' | 'I' => 4.0
-      'A'..='Z' | 'm' | 'w' => 10.0
+      'M' | 'W' | 'm' | '@' | '%' | '\u{400}'..='\u{10ffff}' => 13.0
+      'A'..='Z' | 'w' | '&' => 10.0
       else => 7.5
     }
   }
@@ -19,8 +20,13 @@ pub fn text_width(text: Str) -> F64 {
   width
 }
 
-// `bottom` is the baseline of the last line.
-pub type Section { left: F64, pub readonly bottom: F64, pub readonly parts: List<Html> = [] }
+// `bottom` is the baseline of the last line, and `widest` is the width of the longest listed one.
+pub type Section {
+  left: F64,
+  pub readonly bottom: F64,
+  pub readonly widest: F64 = 0.0,
+  pub readonly parts: List<Html> = [],
+}
 
 pub fn Section.new(corner: Position) -> Section { Section { left: corner.x, bottom: corner.y } }
 
@@ -45,6 +51,7 @@ pub fn Section.add_note(edit self, text: Str) {
 pub fn Section.add_list(edit self, heading: Str, lines: [Text], width: F64) {
   @add_heading("{heading} ({lines.size.with_commas()})")
   widest = lines.map(text_width).max_by(each => each) else return
+  @widest = max(@widest, widest)
   columns = max(((width + column_gap) / (widest + column_gap)).floor().to_int_clamped(), 1)
   rows = lines.size.ceil_div(columns)
   for at, line in lines {

@@ -101,6 +101,12 @@ fn run(options: Options) {
       and io.read_text(options.references.path(), _) returned _
   }
 
+  // Each table is parsed from the whole of its own file.
+  claim before tables.read_model(text) { io.read_text(options.model.path(), _) returned text }
+  claim before tables.read_references(text) {
+    io.read_text(options.references.path(), _) returned text
+  }
+
   // The survey gets the tables as they were read, and the settings that were asked for.
   claim before Survey.new(residues, pairs, chosen) {
     (any tables.read_model(_) returned found { identical(found, residues) })
@@ -109,6 +115,18 @@ fn run(options: Options) {
       and chosen.bins == options.bins
       and identical(chosen.smoothing, options.smoothing)
   }
+
+  // The picture or the table is made from that survey, and success means that the result went where
+  // it was asked for.
+  claim before plot.to_svg(drawn, _) {
+    any Survey.new returned made { identical(made, drawn) }
+  }
+
+  claim before listing.to_csv(listed) {
+    any Survey.new returned made { identical(made, listed) }
+  }
+
+  claim if succeeds { io.save_or_print(options.out?.path(), _) returned _ }
 
   // A file is only blamed if it's an input that couldn't be read, or would be overwritten.
   claim if fails :bad_file(_) { io.read_text failed or io.is_same_file returned true }

@@ -6,7 +6,15 @@
 - **Should glycine and proline have references of their own?** Other validation tools give them
   some. The spec has one grid, so every residue is judged by it, and glycines are often named.
 - **What is a region's share a share of?** Here it's the reference pairs themselves, and not the
-  volume under the smoothed density.
+  volume under the smoothed density. Each reference adds to its own cell, so a region holds less of
+  a new model than of the references. With residues drawn just as the references are, the 99.8%
+  region leaves out 3.6% of them for 500 references, 0.7% for 3,000 and 0.2% for 30,000. Judging
+  each reference by the others alone should correct that, but would change rule 4.
+- **Should more sets of references get a warning?** There's none for 500 references, for three with
+  `--shares 100`, or for angles in radians, which make nearly every residue an outlier. The spec
+  gives no least number and no unit.
+- **Should rows that aren't adjacent ever be joined?** Here they aren't, so a table that mixes its
+  chains' rows, or a cyclic peptide, has residues listed that could have been plotted.
 
 ## Rules that must always hold
 1. No angle is computed across a break in the chain.
@@ -16,7 +24,7 @@
    level would.
 5. A residue is called an outlier exactly when its mark is outside the shading that's drawn.
 6. Every residue is either plotted once or listed with a reason, and every outlier is named.
-7. My input files are never overwritten.
+7. My input files are never overwritten or added to.
 
 ## Other rules
 - Angles are rounded to 0.01° before they're printed, drawn or judged. 180° is written as -180°, and

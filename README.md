@@ -21,7 +21,8 @@ The examples are made up, by examples/generate.py. Don't judge a real model by t
 | `--bins N` | The number of cells along each side, from 1 to 1440 | 360 |
 
 A summary goes to standard error. The exit code is 0 even if there are outliers, 1 for a mistake in
-a table, 2 for a wrong option or an unreadable file, and 3 if the result couldn't be written.
+a table, 2 for a wrong option, an unreadable file or an output that's one of the inputs, and 3 if
+the result couldn't be written.
 
 ## The tables
 Both have a header, and cells separated by commas, tabs or semicolons. Columns may be in any order,
@@ -35,11 +36,15 @@ optional, and `number` may have an insertion code. For a missing atom, leave its
     A,2,THR,15.115,11.555,5.265,13.856,11.469,6.066,14.164,10.785,7.379
     A,3,CYS,13.488,11.241,8.417,,,,12.269,10.431,10.323
 
-The chain breaks where `chain` changes, where an atom is missing, and where two atoms that should be
-bonded aren't 1 to 2 Å apart.
+Keep each chain's rows together, since a residue's neighbors are the rows above and below it. The
+chain breaks where `chain` changes, where an atom is missing, and where two atoms that should be
+bonded aren't 1 to 2 Å apart. A residue needs only its own three atoms, the C before them and the N
+after them, so a missing CA doesn't cost its neighbors their angles.
 
 **The references** are in degrees, from -180 to 180 or from 0 to below 360. The default shares need
-a few thousand. With only a handful, the regions shrink to specks, and the command warns you.
+tens of thousands. With fewer, more ordinary residues are called outliers than the largest share
+suggests, and with only a handful the regions shrink to specks. The command warns you only if the
+region for a share below 100% holds every reference, so you may have too few and not be told.
 
     phi,psi
     -63.1,-42.5
@@ -62,14 +67,15 @@ These are proved, for any residues and references once they've been read, and an
   or more, are in denser cells than its own.
 - The cells that are picked for shading are exactly those in which a residue counts as inside.
 - The residues are judged with the shares, smoothing and bins that the options hold, against all the
-  references that were read.
+  references that were read. Each table's reader is given the whole of its own file.
 - The command writes no file but its result, and saves that only after the system has said that it's
   neither input. The same goes for printing, whenever the system says that standard output is a
   file, as with `>>`. That doesn't cover another program moving files meanwhile, or the shell's `>`,
   which empties the file before the command starts.
 
 The proofs stop at the verdicts and the cells, so all that's read or written as text is only tested:
-- Reading the tables and the options.
+- Reading the tables and the options. test/largest.py checks that no row is lost among a million
+  residues and ten million references.
 - The picture, which the tests read back by its own axis labels and legend. Each residue is drawn
   once at its angles or listed with its reason, each outlier is named, each place has the color of
   the smallest share that holds it, and a mark is red just when it's off the shading. test/large.py
@@ -84,4 +90,4 @@ The two formulas that the proofs take as given are tested like this:
   every shaded cell by a direct sum, with the default options and on the finest grid.
 
 Indexes and overflow are checked at run time where they aren't proved. A million residues and ten
-million references take about 4 seconds and 1 GB, or 10 seconds on the finest grid.
+million references take 4 to 8 seconds and 1 GB, or 10 to 18 seconds on the finest grid.

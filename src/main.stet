@@ -116,8 +116,8 @@ fn run(options: Options) {
       and identical(chosen.smoothing, options.smoothing)
   }
 
-  // The picture or the table is made from that survey, and success means that the result went where
-  // it was asked for.
+  // The picture or the table is made from that survey, and there's no success without a write to
+  // the chosen output.
   claim before plot.to_svg(drawn, _) {
     any Survey.new returned made { identical(made, drawn) }
   }

@@ -19,13 +19,13 @@ fn has_columns(text: Str, separator: csv.Separator, columns: [Text]) -> Bool {
   columns.all(column => names.has(column))
 }
 
-const separators: List<csv.Separator> = [',', '\t', ';']
+// Tabs come first. Names are trimmed of them, so a header with tabs may seem to fit another.
+const separators: List<csv.Separator> = ['\t', ',', ';']
 
-// What's in the extra columns can mislead a guess, so the header has the last word.
+// What's in the extra columns can mislead a guess, so that's only for a header that fits none.
 fn find_separator(text: Str, required: [Text]) -> csv.Separator {
-  guess = csv.guess_separator(text)
-  if has_columns(text, guess, required) { return guess }
-  separators.first_where(separator => has_columns(text, separator, required)) else guess
+  separators.first_where(separator => has_columns(text, separator, required))
+    else csv.guess_separator(text)
 }
 
 data Row { line: Int, names: [Text], cells: [Text] }

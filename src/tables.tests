@@ -32,6 +32,7 @@ test "an extra column may hold another separator" {
   text = each(
     "pdb, chain, number, name\tphi\tpsi\n1crn, A, 2, THR\t1\t2\n",
     "a|b|c|d,phi,psi\n1|2|3|4,1,2\n",
+    "\tphi\t||||\tpsi\n\t1\t|\t2\n",
   )
   expect read_references(text) == [Pair { phi: 100, psi: 200 }]
 }

@@ -50,6 +50,15 @@ test "the shares and the smoothing decide who's an outlier" with scenarios {
   })
 }
 
+test "with no smoothing, the warning names the smoothing as a cause" with scenarios {
+  with_tool(() => {
+    write_file("refs", "phi,psi\n-63,-42\n-120,135\n60,40\n60,-120\n")
+    expect run_command("model refs --bins 36 --shares 50 --smoothing 0").stderr.lines()[1..] == [
+      "Warning: the 50% region holds every reference, so there are too few of them, too little smoothing or too few bins to place its edge",
+    ]
+  })
+}
+
 test "an option that's out of range is refused" with scenarios {
   option = each(
     "--shares 0",

@@ -41,3 +41,26 @@ test "there's a warning if a share below 100% can't leave out any reference" {
   expect survey_of([], [helix, helix, sheet]).warning() is none
   expect survey_of([], [helix, sheet]).warning() is some(text) and text.contains("the 50% region")
 }
+
+type FewBins = Int where 1 <= it <= 12
+type Degrees = Int where 0 <= it <= 40
+
+test "if one change to the references or the settings places the edge, the warning names it" (
+  first: Pair,
+  others: List<Pair>,
+  bins: FewBins,
+  degrees: Degrees,
+) {
+  references = [first] + others
+  settings = Settings { shares: [50], bins, smoothing: F64(degrees) }
+  warning = Survey([], references, settings).warning() else return
+  remedies = [
+    ("too few of them", Survey([], references + [helix, helix, sheet], settings)),
+    ("too little smoothing", Survey([], references, Settings { ..settings, smoothing: 60.0 })),
+    ("too few bins", Survey([], references, Settings { ..settings, bins: 36 })),
+  ]
+
+  for (cause, mended) in remedies {
+    if mended.regions[0].held < mended.reference_count { expect warning.contains(cause) }
+  }
+}

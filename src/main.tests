@@ -14,7 +14,7 @@ const crambin = """
 const references = "phi,psi\n-105,145\n-105,145\n-115,155\n"
 const summary = """
   5 residues: 3 plotted, including 1 outlier, and 2 not plotted
-  Warning: the 90% region holds every reference, so there are too few of them, or too few bins, to place its edge
+  Warning: the 90% region holds every reference, so there are too few of them, too little smoothing or too few bins to place its edge
 
   """
 

@@ -191,10 +191,10 @@ pub fn Survey.summary(self) -> Text {
 }
 
 // A region that has to hold every reference has its edge set by the loneliest one. With only a
-// handful, it shrinks to their own cells, and nearly every residue becomes an outlier.
+// handful, or no smoothing, it shrinks to their own cells, and most residues become outliers.
 pub fn Survey.warning(self) -> Text? {
   region =
     try @regions.first_where(region => region.held == @reference_count and region.share < 100)
   "Warning: the {regions.share_text(region.share)} region holds every reference, so there are too "
-    + "few of them, or too few bins, to place its edge"
+    + "few of them, too little smoothing or too few bins to place its edge"
 }

@@ -72,6 +72,14 @@ test "a bond is from 1 to 2 angstroms long" {
     == "too close for a bond: its N and CA are 0.15 Å apart"
 }
 
+test "a bond that's only just refused isn't shown with a length that's allowed" {
+  origin = vec3(0.0, 0.0, 0.0)
+  expect fault_in(:after, origin, vec3(2.004, 0.0, 0.0))?.text()
+    == "chain break: its C and the next N are 2.01 Å apart"
+  expect fault_in(:after, origin, vec3(0.997, 0.0, 0.0))?.text()
+    == "too close for a bond: its C and the next N are 0.99 Å apart"
+}
+
 test "an atom far from the rest of its residue is a break" {
   var model = helix_of(3)
   model[1].atoms.ca = vec3(each(50.0, 1e308), 0.0, 0.0)

@@ -80,6 +80,39 @@ test "a bond that's only just refused isn't shown with a length that's allowed" 
     == "too close for a bond: its C and the next N are 0.99 Å apart"
 }
 
+// Three residues whose other bonds are 1.5 angstroms long, with a right angle at each atom.
+fn chain_with_bond(bond: Bond, length: F64) -> List<Residue> {
+  [before, n_to_ca, ca_to_c, after] =
+    Bond.all.map(other => if other == bond { length } else { 1.5 }) else panic("there are four")
+  var model = helix_of(3)
+  model[0].atoms.c = vec3(0.0, 0.0, -before)
+  model[1].atoms = Atoms {
+    n: vec3(0.0, 0.0, 0.0),
+    ca: vec3(n_to_ca, 0.0, 0.0),
+    c: vec3(n_to_ca, ca_to_c, 0.0),
+  }
+
+  model[2].atoms.n = vec3(n_to_ca, ca_to_c, after)
+  model
+}
+
+type Millionths = Int where 1 <= it <= 1_000_000
+
+test "a refused bond is shown with the nearest length that would be refused too" (
+  excess: Millionths,
+) {
+  (bond, scale) = (each(Bond.all), each(1e-6, 1e-8, 1e-15))
+  length = each(1.0 - F64(excess) * scale, 2.0 + F64(excess) * scale)
+  words = outcomes(chain_with_bond(bond, length))[1].words().list()
+  [.., number, "Å", "apart"] = words else panic("the bond is refused")
+  shown = number.to_float() else panic("a length is a number")
+  expect if length < 1.0 { shown < 1.0 } else { shown > 2.0 }
+  for hundredths in 0..400 {
+    if 100 <= hundredths <= 200 { continue }
+    expect (shown - length).abs() <= (F64(hundredths) / 100.0 - length).abs() + 1e-12
+  }
+}
+
 test "an atom far from the rest of its residue is a break" {
   var model = helix_of(3)
   model[1].atoms.ca = vec3(each(50.0, 1e308), 0.0, 0.0)

@@ -45,8 +45,14 @@ pub fn Reason.text(self) -> Text {
     :previous_lacks_c => "the previous residue is missing C"
     :next_lacks_n => "the next residue is missing N"
     :broken(bond, length) => {
-      problem = if length < shortest_bond { "too close for a bond" } else { "chain break" }
-      "{problem}: {bond.atoms} are {length.to_fixed(2)} Å apart"
+      // The length is kept a hundredth clear of its limit, so it can't round to one that's allowed.
+      (problem, shown) = if length < shortest_bond {
+        ("too close for a bond", min(length, shortest_bond - 0.01))
+      } else {
+        ("chain break", max(length, longest_bond + 0.01))
+      }
+
+      "{problem}: {bond.atoms} are {shown.to_fixed(2)} Å apart"
     }
     :in_a_line => "three of its atoms are in a line, so a twist is undefined"
   }

@@ -156,7 +156,7 @@ fn run(options: Options) {
   }
 
   io.print_error(result.summary())
-  if result.warning() is some(warning) { io.print_error(warning) }
+  for warning in result.warnings { io.print_error(warning.text()) }
 }
 
 // Prints the message on standard error, with any control characters escaped, and returns the code.

@@ -1,5 +1,6 @@
 // These tests run the real main on a simulated machine.
 import server/scenarios { CommandResult, check_all_or_nothing, read_file, run_command, write_file }
+import ./picture { Picture }
 
 // The first five residues of crambin (PDB entry 1CRN).
 const crambin = """
@@ -47,15 +48,6 @@ test "the shares and the smoothing decide who's an outlier" with scenarios {
     expect run_command("model refs --bins 36 --shares 60").stderr.contains("2 outliers")
     expect run_command("model refs --bins 36 --shares 99.95,1 --csv").stdout.contains(",99.95%,")
     expect run_command("model refs --bins 36 --smoothing 0").stderr.contains("1 outlier")
-  })
-}
-
-test "with no smoothing, the warning names the smoothing as a cause" with scenarios {
-  with_tool(() => {
-    write_file("refs", "phi,psi\n-63,-42\n-120,135\n60,40\n60,-120\n")
-    expect run_command("model refs --bins 36 --shares 50 --smoothing 0").stderr.lines()[1..] == [
-      "Warning: the 50% region holds every reference, so there are too few of them, too little smoothing or too few bins to place its edge",
-    ]
   })
 }
 
@@ -130,4 +122,63 @@ test "a model with every kind of fault gives the known picture and table" with s
     expect run_command(command).stdout == golden_plot
     expect run_command("{command} --csv").stdout == golden_table
   })
+}
+
+// The angles of the middle three are about (-63, -42), (-120, 135) and (60, 40).
+const peptide = """
+  chain,number,name,n_x,n_y,n_z,ca_x,ca_y,ca_z,c_x,c_y,c_z
+  A,1,MET,2.087,-0.913,0.766,3.538,-1.021,0.856,4.155,-1.310,-0.508
+  A,2,ALA,3.497,-2.170,-1.279,3.979,-2.533,-2.606,4.008,-1.323,-3.533
+  A,3,VAL,2.963,-0.505,-3.462,2.867,0.689,-4.294,2.775,1.950,-3.442
+  A,4,ASN,3.540,2.969,-3.817,3.545,4.232,-3.088,3.977,4.030,-1.639
+  A,5,LYS,4.971,3.171,-1.437,5.479,2.887,-0.100,6.015,4.151,0.565
+  """
+
+// Runs the command on the peptide, with references that are separated by spaces. Just these
+// warnings have to follow the summary, and the picture has to show the same ones.
+fn expect_warned(pairs: Str, options: Str, verdicts: [Text; 3], warnings: [Text]) {
+  write_file("model", peptide)
+  write_file("refs", "phi,psi\n" + pairs.replace(" ", "\n"))
+  listed = run_command("model refs --csv {options}")
+  expect listed.exit_code == 0
+  expect listed.stdout == """
+    chain,number,name,phi,psi,status,region,reason
+    A,1,MET,,,not plotted,,"first in its chain, so it has no phi"
+    A,2,ALA,-62.96,-42.00,{verdicts[0]},
+    A,3,VAL,-119.96,134.99,{verdicts[1]},
+    A,4,ASN,60.03,40.02,{verdicts[2]},
+    A,5,LYS,,,not plotted,,"last in its chain, so it has no psi"
+
+    """
+  lines = listed.stderr.lines().map(line => "{line}")
+  expect lines[0].starts_with("5 residues: ") and lines[1..] == warnings
+
+  drawn = run_command("model refs {options}")
+  expect drawn.exit_code == 0 and drawn.stderr == listed.stderr
+  expect Picture(drawn.stdout).warnings().map(line => line.text) == warnings
+}
+
+const radians_warning =
+  "Warning: every reference is within 6.3° of zero, so they may be in radians, not degrees"
+
+const edge_warning = "Warning: the 50% region holds every reference, so there are too few of them, too little smoothing or too few bins to place its edge"
+
+test "references in radians are warned of, and aren't converted" with scenarios {
+  with_tool(() => {
+    pairs = "-1.10,-0.73 -1.05,-0.79 -2.09,2.36 1.05,0.70 5.20,6.28"
+    outliers: [Text; 3] = ["outlier,", "outlier,", "outlier,"]
+    expect_warned(pairs, "--shares 50", outliers, [radians_warning])
+    expect_warned("6.304,355", "--shares 50 --bins 36", outliers, [radians_warning, edge_warning])
+  })
+}
+
+test "with no smoothing, the warning names the smoothing as a cause" with scenarios {
+  with_tool(
+    () => expect_warned(
+      "-63,-42 -120,135 60,40 60,-120",
+      "--shares 50 --smoothing 0",
+      ["inside,50%", "outlier,", "inside,50%"],
+      [edge_warning],
+    )
+  )
 }

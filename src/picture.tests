@@ -79,6 +79,11 @@ pub fn Picture.list(self, heading: Str) -> List<Text> {
   lines
 }
 
+// Returns the lines between the plot and the lists.
+pub fn Picture.warnings(self) -> List<Tag> {
+  @group("lists").filter(tag => tag.get("class") == "note")
+}
+
 // A labeled angle on an axis, and its distance in pixels from the picture's left or top.
 pub data Tick { degrees: F64, place: F64 }
 

@@ -167,7 +167,7 @@ fn residue_lists(survey: Survey, top: F64) -> Section {
   }
 
   var lists = Section(Position { x: frame.left, y: top })
-  if survey.warning() is some(warning) { lists.add_note(warning) }
+  for warning in survey.warnings { lists.add_note(warning.text()) }
   width = usual_width - frame.left - margin
   lists.add_list("Outliers", outliers, width)
   lists.add_list("Not plotted", omitted, width)

@@ -4,6 +4,7 @@ import ./angles { Pair }
 import ./backbone { Reason, Residue }
 import ./density { Bins, Grid, Smoothing }
 import ./regions { Region, Share }
+import ./warnings { Warning }
 
 part proofs/survey
 
@@ -21,6 +22,7 @@ pub type Survey {
   pub readonly reference_count: Size,
   pub readonly regions: List<Region>,
   pub readonly entries: List<Entry>,
+  pub readonly warnings: List<Warning>,
 }
 
 spec fn is_fair(verdict: Verdict, grid: Grid, shaded: [Region]) -> Bool {
@@ -165,12 +167,14 @@ pub fn Survey.new(model: [Residue], references: [Pair], settings: Settings) -> S
     fair_is_flagged_rightly(entry.verdict, settings.shares, grid, shaded, references)
   }
 
+  found = warnings.find(references, shaded)
   Survey {
     grid,
     smoothing: settings.smoothing,
     reference_count: references.size,
     regions: shaded,
     entries,
+    warnings: found,
   }
 }
 
@@ -188,13 +192,4 @@ pub fn Survey.summary(self) -> Text {
   plotted = (@entries.size - unusable).with_commas()
   "{residues}: {plotted} plotted, including {outliers.with_noun("outlier", "outliers")}, and "
     + "{unusable.with_commas()} not plotted"
-}
-
-// A region that has to hold every reference has its edge set by the loneliest one. With only a
-// handful, or no smoothing, it shrinks to their own cells, and most residues become outliers.
-pub fn Survey.warning(self) -> Text? {
-  region =
-    try @regions.first_where(region => region.held == @reference_count and region.share < 100)
-  "Warning: the {regions.share_text(region.share)} region holds every reference, so there are too "
-    + "few of them, too little smoothing or too few bins to place its edge"
 }

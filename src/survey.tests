@@ -38,8 +38,8 @@ test "a model is never an outlier against all of its own angles" (first: Pair, o
 }
 
 test "there's a warning if a share below 100% can't leave out any reference" {
-  expect survey_of([], [helix, helix, sheet]).warning() is none
-  expect survey_of([], [helix, sheet]).warning() is some(text) and text.contains("the 50% region")
+  expect survey_of([], [helix, helix, sheet]).warnings.is_empty()
+  expect survey_of([], [helix, sheet]).warnings == [:holds_all(50)]
 }
 
 type FewBins = Int where 1 <= it <= 12
@@ -53,7 +53,8 @@ test "if one change to the references or the settings places the edge, the warni
 ) {
   references = [first] + others
   settings = Settings { shares: [50], bins, smoothing: F64(degrees) }
-  warning = Survey([], references, settings).warning() else return
+  [.., warning] = Survey([], references, settings).warnings else return
+  if warning is not :holds_all(_) { return }
   remedies = [
     ("too few of them", Survey([], references + [helix, helix, sheet], settings)),
     ("too little smoothing", Survey([], references, Settings { ..settings, smoothing: 60.0 })),
@@ -61,6 +62,6 @@ test "if one change to the references or the settings places the edge, the warni
   ]
 
   for (cause, mended) in remedies {
-    if mended.regions[0].held < mended.reference_count { expect warning.contains(cause) }
+    if mended.regions[0].held < mended.reference_count { expect warning.text().contains(cause) }
   }
 }

@@ -81,7 +81,7 @@ def write_references(out, rng, count):
         print(*(f"{(angle + 180) % 360 - 180:.1f}" for angle in draw(rng)[1:]), sep=",", file=out)
 
 
-residues, references = map(int, sys.argv[1:] or [180, 3000])
+residues, references = map(int, sys.argv[1:] or [180, 10000])
 with open("model.csv", "w") as out:
     write_model(out, random.Random(1), residues)
 with open("references.csv", "w") as out:

@@ -5,7 +5,7 @@ import re
 import subprocess
 from pathlib import Path
 
-CHAIN_COPIES, REFERENCE_COPIES = 5650, 3334  # Just over a million residues and ten million pairs.
+CHAIN_COPIES, REFERENCE_COPIES = 5650, 1001  # Just over a million residues and ten million pairs.
 examples = Path(__file__).resolve().parent.parent / "examples"
 
 

@@ -44,6 +44,11 @@ fn ring_distance(from: Size, to: Size, size: Size) -> Size {
 // standard deviations, and a cell has room for two billion references.
 const peak_weight = 65_536
 
+// Returns what the density at one of the grid's own references would be without that reference.
+pub fn Grid.density_from_others(self, reference: Pair) -> Int {
+  @density_at(reference) - peak_weight * peak_weight
+}
+
 // Returns the weight for each distance, in cells.
 fn gaussian_weights(bins: Bins, smoothing: Smoothing) -> List<Int> {
   claim result.size == bins

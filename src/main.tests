@@ -182,3 +182,39 @@ test "with no smoothing, the warning names the smoothing as a cause" with scenar
     )
   )
 }
+
+fn sparse_warning(percent: Str, counts: Str) -> Text {
+  "Warning: judged by the others alone, {percent} of the references ({counts}) are outliers, so there are too few of them or too little smoothing"
+}
+
+test "references are warned of if too many are outliers by the others alone" with scenarios {
+  options = "--shares 50,90 --smoothing 0 --bins 4"
+  verdicts: [Text; 3] = ["inside,50%", "inside,90%", "outlier,"]
+  with_tool(() => {
+    too_many = "-63,-42 ".repeat(15) + "-120,135 ".repeat(3) + "60,40 60,40"
+    expect_warned(too_many, options, verdicts, [sparse_warning("25.00%", "5 of 20")])
+
+    just_twice = "-63,-42 ".repeat(16) + "-120,135 -120,135 60,40 60,-120"
+    expect_warned(just_twice, options, verdicts, [])
+  })
+}
+
+test "three references are too few for --shares 100" with scenarios {
+  with_tool(
+    () => expect_warned(
+      "-63,-42 -120,135 60,40",
+      "--shares 100",
+      ["inside,100%", "outlier,", "inside,100%"],
+      [sparse_warning("100.00%", "3 of 3")],
+    )
+  )
+}
+
+test "the others count across the edges when a reference is judged" with scenarios {
+  pairs = "-63,-42 -60,-45 -66,-40 -62,-38 -58,-41 -65,-46 "
+    + "178,178 -178,179 179,-178 -179,-179 177,-179 -120,135 -117,138 -123,131 60,40"
+  verdicts: [Text; 3] = ["inside,90%", "inside,90%", "outlier,"]
+  with_tool(() => {
+    expect_warned(pairs, "--shares 90", verdicts, [sparse_warning("26.67%", "4 of 15")])
+  })
+}

@@ -5,7 +5,7 @@ import ./density { Grid }
 pub type Percent = Decimal(2)
 pub type Share = Percent where 0 < it <= 100
 
-const whole_share = 10_000  // 100%, in a Percent's units
+pub const whole_share = 10_000  // 100%, in a Percent's units
 
 pub fn share_text(share: Share) -> Text { "{share.text().without_trailing_zeros()}%" }
 
@@ -14,6 +14,10 @@ pub fn share_text(share: Share) -> Text { "{share.text().without_trailing_zeros(
 pub data Region { share: Share, level: Int, held: Size }
 
 pub fn Region.holds(self, grid: Grid, pair: Pair) -> Bool { grid.density_at(pair) >= @level }
+
+pub fn Region.fills(self, grid: Grid) -> Bool {
+  grid.rows.all(row => row.all(value => value >= @level))
+}
 
 // Returns the highest level that at least `needed` of the densities reach.
 fn level_reached_by(densities: [Int], needed: Int) -> Int {

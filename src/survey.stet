@@ -167,7 +167,7 @@ pub fn Survey.new(model: [Residue], references: [Pair], settings: Settings) -> S
     fair_is_flagged_rightly(entry.verdict, settings.shares, grid, shaded, references)
   }
 
-  found = warnings.find(references, shaded)
+  found = warnings.find(references, grid, shaded)
   Survey {
     grid,
     smoothing: settings.smoothing,

@@ -38,7 +38,7 @@ test "a model is never an outlier against all of its own angles" (first: Pair, o
 }
 
 test "there's a warning if a share below 100% can't leave out any reference" {
-  expect survey_of([], [helix, helix, sheet]).warnings.is_empty()
+  expect survey_of([], [helix, helix, sheet]).warnings == [:too_sparse(1, 3)]
   expect survey_of([], [helix, sheet]).warnings == [:holds_all(50)]
 }
 

@@ -1,9 +1,11 @@
 // Finds the reasons not to trust a set of references.
 import ./angles { Pair }
-import ./regions { Region, Share }
+import ./density { Grid }
+import ./regions { Percent, Region, Share, whole_share }
 
-// `holds_all` has the smallest share below 100% whose region holds every reference.
-pub type Warning = in_radians | holds_all(Share)
+// `holds_all` has the smallest share below 100% whose region holds every reference. `too_sparse`
+// counts the references that are outliers when each is judged by the others alone.
+pub type Warning = in_radians | holds_all(Share) | too_sparse(outliers: Size, total: Size)
 
 pub fn Warning.text(self) -> Text {
   match self {
@@ -13,6 +15,13 @@ pub fn Warning.text(self) -> Text {
     :holds_all(share) => {
       "Warning: the {regions.share_text(share)} region holds every reference, so there are too "
         + "few of them, too little smoothing or too few bins to place its edge"
+    }
+    :too_sparse(outliers, total) => {
+      percent =
+        Percent.from_ratio(100 * outliers, total, :half_up) else panic("there are references")
+      "Warning: judged by the others alone, {percent.text()}% of the references "
+        + "({outliers.with_commas()} of {total.with_commas()}) are outliers, so there are too few "
+        + "of them or too little smoothing"
     }
   }
 }
@@ -30,11 +39,25 @@ fn edge_warning(references: [Pair], shaded: [Region]) -> Warning? {
   :holds_all(region.share)
 }
 
+// A reference adds to its own cell, so a region holds more of the references than it would of a
+// model that's just like them. Taking that weight off shows how such a model would fare.
+fn sparse_warning(references: [Pair], grid: Grid, shaded: [Region]) -> Warning? {
+  largest = try shaded.last()
+  if largest.fills(grid) { return none }
+
+  outliers = references.count(pair => grid.density_from_others(pair) < largest.level)
+  left_out = whole_share - largest.share.units
+  if outliers * whole_share <= 2 * left_out * references.size { return none }
+  if outliers * 1000 <= references.size { return none }
+  :too_sparse(outliers, references.size)
+}
+
 // Returns the warnings in the order that they're shown. `shaded` goes from the smallest share to
 // the largest.
-pub fn find(references: [Pair], shaded: [Region]) -> List<Warning> {
+pub fn find(references: [Pair], grid: Grid, shaded: [Region]) -> List<Warning> {
   var found = List<Warning>()
   if references.all(may_be_radians) { found.push(:in_radians) }
-  if edge_warning(references, shaded) is some(warning) { found.push(warning) }
+  too_few = edge_warning(references, shaded) else sparse_warning(references, grid, shaded)
+  if too_few is some(warning) { found.push(warning) }
   found
 }

@@ -1,4 +1,4 @@
-<svg xmlns="http://www.w3.org/2000/svg" width="1100" height="1084" viewBox="0 0 1100 1084">
+<svg xmlns="http://www.w3.org/2000/svg" width="1100" height="1122" viewBox="0 0 1100 1122">
 <title>Ramachandran plot</title>
 <style>
 text { font: 13px Helvetica, Arial, sans-serif; fill: #26323c }
@@ -87,18 +87,19 @@ text { font: 13px Helvetica, Arial, sans-serif; fill: #26323c }
 <text class='note' x='832' y='474'>Opposite edges are joined</text>
 </g>
 <g id="lists">
-<text class='heading' x='84' y='900'>Outliers (1)</text>
-<text x='84' y='920'>SER 5: φ 64.97°, ψ -109.95°</text>
-<text class='heading' x='84' y='960'>Not plotted (10)</text>
-<text x='84' y='980'>MET 1: first in its chain, so it has no phi</text>
-<text x='84' y='1000'>LEU 6: the next residue is missing N</text>
-<text x='84' y='1020'>VAL 7: missing N, C</text>
-<text x='84' y='1040'>THR 8: the previous residue is missing C</text>
-<text x='84' y='1060'>LYS 9: chain break: its C and the next N are 4.19 Å apart</text>
-<text x='588' y='980'>TYR 13: chain break: the previous C and its N are 4.19 Å apart</text>
-<text x='588' y='1000'>HIS 15: too close for a bond: its N and CA are 0.35 Å apart</text>
-<text x='588' y='1020'>PHE 16: chain break: its CA and C are 3.66 Å apart</text>
-<text x='588' y='1040'>TRP 17: three of its atoms are in a line, so a twist is undefined</text>
-<text x='588' y='1060'>CYS 18: last in its chain, so it has no psi</text>
+<text class='note' x='84' y='898'>Warning: judged by the others alone, 30.77% of the references (4 of 13) are outliers, so there are too few of them or too little smoothing</text>
+<text class='heading' x='84' y='938'>Outliers (1)</text>
+<text x='84' y='958'>SER 5: φ 64.97°, ψ -109.95°</text>
+<text class='heading' x='84' y='998'>Not plotted (10)</text>
+<text x='84' y='1018'>MET 1: first in its chain, so it has no phi</text>
+<text x='84' y='1038'>LEU 6: the next residue is missing N</text>
+<text x='84' y='1058'>VAL 7: missing N, C</text>
+<text x='84' y='1078'>THR 8: the previous residue is missing C</text>
+<text x='84' y='1098'>LYS 9: chain break: its C and the next N are 4.19 Å apart</text>
+<text x='588' y='1018'>TYR 13: chain break: the previous C and its N are 4.19 Å apart</text>
+<text x='588' y='1038'>HIS 15: too close for a bond: its N and CA are 0.35 Å apart</text>
+<text x='588' y='1058'>PHE 16: chain break: its CA and C are 3.66 Å apart</text>
+<text x='588' y='1078'>TRP 17: three of its atoms are in a line, so a twist is undefined</text>
+<text x='588' y='1098'>CYS 18: last in its chain, so it has no psi</text>
 </g>
 </svg>

@@ -1,5 +1,6 @@
 import ./backbone
 import ./picture { Picture, Spot, numbers_in }
+import ./regions { Share }
 import ./samples { Damage, chain_with, damaged_chain, helix }
 import ./survey { Settings }
 
@@ -211,4 +212,33 @@ test "the title and the listed lines end on the page, whatever they're made of" 
 
   // The rest of the line, with the reason, is under 240 pixels long.
   expect 84.0 + 13.0 * glyph.plain * F64(name_size) + 240.0 < width
+}
+
+test "each warning is whole on its own line, below the plot and the legend" {
+  // Each reference has a cell to itself, and many shares make the legend taller than the plot.
+  references =
+    List.filled_by(144, at => Pair { phi: at / 12 * 100 - 600, psi: at % 12 * 100 - 600 })
+  shares: List<Share> = each([100], List.filled_by(30, at => Share.units(10_000 - at)))
+  result = Survey([], references, Settings { shares, bins: 360, smoothing: 0.0 })
+  seen = Picture(to_svg(result, "Title"))
+  (page, lines) = (seen.tags[0], seen.warnings())
+  expect lines.size == 2
+  expect lines.map(line => line.text) == result.warnings.map(warning => warning.text())
+
+  var above = 856.0  // The baseline of the name of the phi axis.
+  for tag in seen.group("legend") {
+    if tag.name == "text" { above = max(above, tag.number("y")) }
+  }
+
+  for line in lines {
+    expect above + 13.0 < line.number("y") < page.number("height")
+    expect line.number("x") + sections.text_width(line.text) < page.number("width")
+    above = line.number("y")
+  }
+}
+
+test "the page widens to fit a long note" (size: u8) {
+  var lists = Section(Position { x: frame.left, y: 0.0 })
+  lists.add_note("0".repeat(size))
+  expect 84.0 + 13.0 * Glyph.digit.plain * F64(size) < page_width("Title", lists)
 }

@@ -20,7 +20,8 @@ pub fn text_width(text: Str) -> F64 {
   width
 }
 
-// `bottom` is the baseline of the last line, and `widest` is the width of the longest listed one.
+// `bottom` is the baseline of the last line, and `widest` is the width of the longest note or
+// listed line.
 pub type Section {
   left: F64,
   pub readonly bottom: F64,
@@ -44,6 +45,7 @@ pub fn Section.add_item(edit self, text: Str, icon: fn(Position) -> Html) {
 
 pub fn Section.add_note(edit self, text: Str) {
   @bottom += line_height - 2.0
+  @widest = max(@widest, text_width(text))
   @parts.push("<text class='note' x='{@left}' y='{@bottom}'>{text}</text>\n")
 }
 

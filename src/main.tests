@@ -218,3 +218,33 @@ test "the others count across the edges when a reference is judged" with scenari
     expect_warned(pairs, "--shares 90", verdicts, [sparse_warning("26.67%", "4 of 15")])
   })
 }
+
+test "bonds that are only just refused are listed with lengths that are refused" with scenarios {
+  model = """
+    chain,number,name,n_x,n_y,n_z,ca_x,ca_y,ca_z,c_x,c_y,c_z
+    A,1,ALA,2.087,-0.913,0.766,3.538,-1.021,0.856,4.149,-1.383,-0.493
+    A,2,ALA,3.507,-2.310,-1.198,3.986,-2.747,-2.504,3.971,-1.600,-3.509
+    A,3,ALA,2.362,-0.406,-3.464,2.224,0.727,-4.372,3.321,1.760,-4.137
+    A,4,ALA,3.617,2.022,-2.868,4.646,2.990,-2.505,6.017,2.549,-3.006
+    A,5,ALA,6.235,1.582,-2.898,7.513,1.032,-3.335,7.686,1.170,-4.844
+    A,6,ALA,6.616,0.901,-5.584,6.647,0.995,-7.039,6.924,2.424,-7.493
+    """
+  listed = """
+    chain,number,name,phi,psi,status,region,reason
+    A,1,ALA,,,not plotted,,"first in its chain, so it has no phi"
+    A,2,ALA,,,not plotted,,chain break: its C and the next N are 2.01 Å apart
+    A,3,ALA,,,not plotted,,chain break: the previous C and its N are 2.01 Å apart
+    A,4,ALA,,,not plotted,,too close for a bond: its C and the next N are 0.99 Å apart
+    A,5,ALA,,,not plotted,,too close for a bond: the previous C and its N are 0.99 Å apart
+    A,6,ALA,,,not plotted,,"last in its chain, so it has no psi"
+
+    """
+  with_tool(() => {
+    write_file("model", model)
+    write_file("refs", "phi,psi\n" + "-63,-42\n".repeat(16) + "-120,135\n-120,135\n60,40\n60,-120")
+    expect run_command("model refs --csv --shares 50,90 --smoothing 0 --bins 4") == CommandResult {
+      stdout: listed,
+      stderr: "6 residues: 0 plotted, including 0 outliers, and 6 not plotted\n",
+    }
+  })
+}

@@ -1,5 +1,5 @@
 #!/usr/bin/env python3
-"""Works out every shaded cell by a direct sum, and compares the built program's picture with that."""
+"""Works out every shaded cell and the warnings by a direct sum, and compares the built program's."""
 import csv
 import math
 import os
@@ -31,29 +31,47 @@ def densities(cells, bins, smoothing):
     return grid
 
 
-def check(pairs, options, bins, smoothing, shares):
+def count_outliers(falling, level):
+    """Words the count of the references that the others alone leave below the level."""
+    outliers, total = sum(density - 65536 ** 2 < level for density in falling), len(falling)
+    hundredths = math.floor(Fraction(10000 * outliers, total) + Fraction(1, 2))
+    return (f"Warning: judged by the others alone, {hundredths / 100:.2f}% of the references "
+            f"({outliers:,} of {total:,}) are outliers, so there are too few of them or too little "
+            "smoothing")
+
+
+def check(pairs, options, bins, smoothing, shares, is_warned):
     Path("references.csv").write_text("phi,psi\n" + "".join(f"{a},{b}\n" for a, b in pairs))
     command = [os.environ["PROGRAM"], examples / "model.csv", "references.csv", "-o", "plot.svg"]
-    subprocess.run(command + options.split(), check=True)
-    paths = ElementTree.parse("plot.svg").findall(".//*[@class='region']")
+    run = subprocess.run(command + options.split(), check=True, capture_output=True, encoding="utf-8")
+    svg = ElementTree.parse("plot.svg")
+    paths = svg.findall(".//*[@class='region']")
 
     cells = [tuple(math.floor((Fraction(angle) + 180) % 360 * bins / 360) for angle in pair)
              for pair in pairs]
     grid = densities(cells, bins, smoothing)
     falling = sorted((grid[y][x] for x, y in cells), reverse=True)
+    levels = [falling[math.ceil(Fraction(share) * len(cells) / 100) - 1] for share in shares]
     assert len(paths) == len(shares)
-    for share, path in zip(reversed(shares), paths):
-        level = falling[math.ceil(Fraction(share) * len(cells) / 100) - 1]
+    for share, level, path in zip(shares, levels, reversed(paths)):
         expected = {(x, y) for y, row in enumerate(grid) for x in range(bins) if row[x] >= level}
         boxes = [map(int, box) for box in re.findall(r"M(\d+) (\d+)H(\d+)v1H\1z", path.get("d"))]
         drawn = {(x, bins - 1 - y) for start, y, end in boxes for x in range(start, end)}
         assert drawn == expected, (options, share, sorted(drawn ^ expected)[:5])
 
+    warnings = [count_outliers(falling, levels[-1])] if is_warned else []
+    assert run.stderr.splitlines()[1:] == warnings, (options, run.stderr, warnings)
+    assert [note.text for note in svg.findall("*[@id='lists']/*[@class='note']")] == warnings
+
     # The references have to reach all four edges, or this wouldn't test that they're joined.
     assert all(any(grid[edge]) and any(row[edge] for row in grid) for edge in [0, -1])
 
 
-# The defaults are the ones that README.md gives.
-check(example_pairs, "", 360, 8, ["50", "90", "98", "99.8"])
-check(example_pairs[:300], "--bins 1440 --smoothing 3.5 --shares 100,75", 1440, 3.5, ["75", "100"])
-check(example_pairs[:300], "--bins 101 --smoothing 180 --shares 0.01,60", 101, 180, ["0.01", "60"])
+# The defaults are the ones that README.md gives, and its first example has enough references.
+defaults = 360, 8, ["50", "90", "98", "99.8"]
+check(example_pairs, "", *defaults, is_warned=False)
+check(example_pairs[:1000], "", *defaults, is_warned=True)
+
+few = example_pairs[:300]
+check(few, "--bins 1440 --smoothing 3.5 --shares 100,75", 1440, 3.5, ["75", "100"], is_warned=True)
+check(few, "--bins 101 --smoothing 180 --shares 0.01,60", 101, 180, ["0.01", "60"], is_warned=False)

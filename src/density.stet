@@ -52,6 +52,7 @@ pub fn Grid.density_from_others(self, reference: Pair) -> Int {
 // Returns the weight for each distance, in cells.
 fn gaussian_weights(bins: Bins, smoothing: Smoothing) -> List<Int> {
   claim result.size == bins
+  claim result[0] == peak_weight
 
   List.filled_by(bins, distance => {
     if distance == 0 { return peak_weight }
@@ -150,6 +151,24 @@ pub fn Grid.new(references: [Pair], bins: Bins, smoothing: Smoothing) -> Grid {
   }
 
   Grid { bins, rows: smooth_and_transpose(columns, weights) }
+}
+
+// Taking a reference's own weight off its cell gives just what a grid of all the others has there.
+pub proof fn others_alone(references: [Pair], at: Int, bins: Bins, smoothing: Smoothing) {
+  require 0 <= at < references.size
+  claim if Grid(references, bins, smoothing) returns whole
+      and Grid(references.without(at), bins, smoothing) returns others {
+    whole.density_from_others(references[at]) == others.density_at(references[at])
+  }
+
+  if gaussian_weights(bins, smoothing) returns weights {
+    spec row = bin_of(references[at].psi, bins)
+    spec column = bin_of(references[at].phi, bins)
+    sum_without(references, at, pair => {
+      weight_between(bin_of(pair.phi, bins), column, weights)
+        * weight_between(bin_of(pair.psi, bins), row, weights)
+    })
+  }
 }
 
 spec fn are_slid(references: [Pair], slid: [Pair], bins: Bins, right: Int, up: Int) -> Bool {

@@ -19,6 +19,13 @@ pub fn Region.fills(self, grid: Grid) -> Bool {
   grid.rows.all(row => row.all(value => value >= @level))
 }
 
+// Whether the shares go up, with none repeated.
+pub spec fn is_in_order(shaded: [Region]) -> Bool {
+  every later in 0..shaded.size {
+    every earlier in 0..later { shaded[earlier].share < shaded[later].share }
+  }
+}
+
 // Returns the highest level that at least `needed` of the densities reach.
 fn level_reached_by(densities: [Int], needed: Int) -> Int {
   require 1 <= needed <= densities.size

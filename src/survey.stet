@@ -3,7 +3,7 @@
 import ./angles { Pair }
 import ./backbone { Reason, Residue }
 import ./density { Bins, Grid, Smoothing }
-import ./regions { Region, Share }
+import ./regions { Region, Share, is_in_order }
 import ./warnings { Warning }
 
 part proofs/survey
@@ -35,13 +35,6 @@ spec fn is_fair(verdict: Verdict, grid: Grid, shaded: [Region]) -> Bool {
     }
     :outlier(pair) => every region in shaded { not region.holds(grid, pair) }
     :unusable(_) => true
-  }
-}
-
-// Whether the shares go up, with none repeated.
-spec fn is_in_order(shaded: [Region]) -> Bool {
-  every later in 0..shaded.size {
-    every earlier in 0..later { shaded[earlier].share < shaded[later].share }
   }
 }
 
@@ -150,6 +143,15 @@ pub fn Survey.new(model: [Residue], references: [Pair], settings: Settings) -> S
   claim every entry in result.entries {
     is_flagged_rightly(entry.verdict, settings.shares, result.grid, references)
   }
+
+  // Each warning is given just when it's due, with the right figures. None of the claims above
+  // depends on them.
+  claim every warning: Warning {
+    result.warnings.has(warning)
+      == warnings.is_due(warning, references, result.grid, result.regions)
+  }
+
+  claim warnings.are_in_order(result.warnings)
 
   grid = Grid(references, settings.bins, settings.smoothing)
   shaded = regions_for(settings.shares, grid, references)

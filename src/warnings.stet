@@ -52,9 +52,49 @@ fn sparse_warning(references: [Pair], grid: Grid, shaded: [Region]) -> Warning? 
   :too_sparse(outliers, references.size)
 }
 
-// Returns the warnings in the order that they're shown. `shaded` goes from the smallest share to
-// the largest.
+spec fn has_no_edge(region: Region, references: [Pair], grid: Grid) -> Bool {
+  region.share < 100 and every pair in references { region.holds(grid, pair) }
+}
+
+// Whether this warning, with these figures, is called for.
+pub spec fn is_due(warning: Warning, references: [Pair], grid: Grid, shaded: [Region]) -> Bool {
+  match warning {
+    :in_radians => every pair in references { -630 <= pair.phi <= 630 and -630 <= pair.psi <= 630 }
+    :holds_all(share) => {
+      shaded.any(region => region.share == share and has_no_edge(region, references, grid))
+        and every region in shaded {
+          if has_no_edge(region, references, grid) { share <= region.share }
+        }
+    }
+    :too_sparse(outliers, total) => {
+      shaded.last() is some(largest)
+        and total == references.size
+        and outliers == references.count(pair => grid.density_from_others(pair) < largest.level)
+        and outliers * 10_000 > 2 * (10_000 - largest.share.units) * total
+        and outliers * 10_000 > 10 * total
+        and not shaded.any(region => has_no_edge(region, references, grid))
+        and grid.rows.any(row => row.any(value => value < largest.level))
+    }
+  }
+}
+
+// Whether radians come first, and at most one other warning follows.
+pub spec fn are_in_order(found: [Warning]) -> Bool {
+  found.size <= 1 or (found is [:in_radians, other] and other is not :in_radians)
+}
+
 pub fn find(references: [Pair], grid: Grid, shaded: [Region]) -> List<Warning> {
+  proved require regions.is_in_order(shaded)
+  proved require every region in shaded {
+    region.held == references.count(pair => region.holds(grid, pair))
+  }
+
+  claim every warning: Warning {
+    result.has(warning) == is_due(warning, references, grid, shaded)
+  }
+
+  claim are_in_order(result)
+
   var found = List<Warning>()
   if references.all(may_be_radians) { found.push(:in_radians) }
   too_few = edge_warning(references, shaded) else sparse_warning(references, grid, shaded)

@@ -20,9 +20,9 @@ The examples are made up, by examples/generate.py. Don't judge a real model by t
 | `--smoothing DEGREES` | The standard deviation of the Gaussian, from 0 to 180 | 8 |
 | `--bins N` | The number of cells along each side, from 1 to 1440 | 360 |
 
-A summary goes to standard error. The exit code is 0 even if there are outliers, 1 for a mistake in
-a table, 2 for a wrong option, an unreadable file or an output that's one of the inputs, and 3 if
-the result couldn't be written.
+A summary goes to standard error, and then any warnings. The exit code is 0 even if there are
+outliers or warnings, 1 for a mistake in a table, 2 for a wrong option, an unreadable file or an
+output that's one of the inputs, and 3 if the result couldn't be written.
 
 ## The tables
 Both have a header, and cells separated by commas, tabs or semicolons. Columns may be in any order,
@@ -41,14 +41,29 @@ chain breaks where `chain` changes, where an atom is missing, and where two atom
 bonded aren't 1 to 2 Å apart. A residue needs only its own three atoms, the C before them and the N
 after them, so a missing CA doesn't cost its neighbors their angles.
 
-**The references** are in degrees, from -180 to 180 or from 0 to below 360. The default shares need
-tens of thousands. With fewer, more ordinary residues are called outliers than the largest share
-suggests, and with only a handful the regions shrink to specks. The command warns you only if the
-region for a share below 100% holds every reference, so you may have too few and not be told.
+**The references** are in degrees, from -180 to 180 or from 0 to below 360. The default options need
+about ten thousand or more. With fewer, or with less smoothing, more ordinary residues are called
+outliers than the largest share suggests, and with only a handful the regions shrink to specks.
 
     phi,psi
     -63.1,-42.5
     -120.4,138.0
+
+## Warnings
+Each is on standard error and in the picture, and none changes an angle, a region or a verdict.
+- **The references may be in radians,** if every angle is within 6.3° of zero. Nothing is converted.
+- **A region for a share below 100% holds every reference,** so there are too few of them, too
+  little smoothing or too few bins to place its edge.
+- **Too many references are outliers when each is judged by the others alone,** that is, with its
+  own weight taken off its cell. Sound residues are likely to be called outliers about as often. Too
+  many is more than twice what the largest share leaves out, and more than 0.1%. This isn't given
+  beside the warning above, or when the whole plot is shaded.
+
+## Limits
+- Shades may repeat when there are very many shares, from 83 on.
+- The shell's `>` empties a file before the command starts, so it can still empty an input. Save
+  with `-o`, which refuses one.
+- Glycine and proline are judged by the same grid as the rest, so glycines are often named.
 
 ## What's proved, and what's tested
 These are proved, for any residues and references once they've been read, and any settings:
@@ -66,6 +81,9 @@ These are proved, for any residues and references once they've been read, and an
   region holds it. So a residue is an outlier just when the largest chosen share of the references,
   or more, are in denser cells than its own.
 - The cells that are picked for shading are exactly those in which a residue counts as inside.
+- Each warning is found just when its rule says so, with the right share or counts, and the one of
+  radians comes first. Taking a reference's weight off its cell leaves exactly the density that all
+  the others give it. The claims above hold with or without a warning.
 - The residues are judged with the shares, smoothing and bins that the options hold, against all the
   references that were read. Each table's reader is given the whole of its own file.
 - The command writes no file but its result, and saves that only after the system has said that it's
@@ -73,13 +91,17 @@ These are proved, for any residues and references once they've been read, and an
   file, as with `>>`. That doesn't cover another program moving files meanwhile, or the shell's `>`,
   which empties the file before the command starts.
 
-The proofs stop at the verdicts and the cells, so all that's read or written as text is only tested:
+The proofs stop at the verdicts, the cells and the list of warnings, so all that's read or written
+as text is only tested:
 - Reading the tables and the options. test/largest.py checks that no row is lost among a million
   residues and ten million references.
 - The picture, which the tests read back by its own axis labels and legend. Each residue is drawn
   once at its angles or listed with its reason, each outlier is named, each place has the color of
   the smallest share that holds it, and a mark is red just when it's off the shading. test/large.py
   checks the marks and the lists for 50,000 residues.
+- The warnings' words and rounded percentage, and that standard error and the picture both give each
+  one whole.
+- That a refused bond is never shown with a length from 1.00 to 2.00 Å.
 - The CSV, which has to agree with the picture, and the placing of the labels.
 - The styles and the layout, against one saved picture in src/golden/. No test runs a browser.
 
@@ -87,7 +109,8 @@ The two formulas that the proofs take as given are tested like this:
 - The twists' values and signs, on chains built to known angles, on a piece of crambin, and by
   another formula in test/large.py.
 - The Gaussian's weights, for settings across their whole ranges. test/shading.py also works out
-  every shaded cell by a direct sum, with the default options and on the finest grid.
+  every shaded cell and a warning's counts by a direct sum, with the default options and on the
+  finest grid.
 
 Indexes and overflow are checked at run time where they aren't proved. A million residues and ten
 million references take 4 to 8 seconds and 1 GB, or 10 to 18 seconds on the finest grid.

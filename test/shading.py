@@ -43,7 +43,8 @@ def count_outliers(falling, level):
 def check(pairs, options, bins, smoothing, shares, is_warned):
     Path("references.csv").write_text("phi,psi\n" + "".join(f"{a},{b}\n" for a, b in pairs))
     command = [os.environ["PROGRAM"], examples / "model.csv", "references.csv", "-o", "plot.svg"]
-    run = subprocess.run(command + options.split(), check=True, capture_output=True, encoding="utf-8")
+    command += options.split()
+    run = subprocess.run(command, check=True, capture_output=True, encoding="utf-8")
     svg = ElementTree.parse("plot.svg")
     paths = svg.findall(".//*[@class='region']")
 

@@ -1,7 +1,9 @@
 # Notes
 
 ## Open questions
-None.
+- **Should a bond that's exactly at a limit always be allowed?** Lengths are worked out in binary, so
+  atoms at x = 2.009 and 4.009 come out a hair over 2 Å apart. They're a break, shown as 2.01 Å.
+  Allowing for that would change a verdict.
 
 ## Rules that must always hold
 1. No angle is computed across a break in the chain.

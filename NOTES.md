@@ -1,23 +1,24 @@
 # Notes
 
 ## Open questions
-- **Should a bond that's exactly at a limit always be allowed?** Lengths are worked out in binary, so
-  atoms at x = 2.009 and 4.009 come out a hair over 2 Å apart. They're a break, shown as 2.01 Å.
-  Allowing for that would change a verdict.
+None.
 
 ## Rules that must always hold
-1. No angle is computed across a break in the chain.
-2. Phi and psi have the size and the sign that every other structure program gives them.
+1. No angle is computed across a break in the chain. That includes omega.
+2. Phi, psi and omega have the size and the sign that every other structure program gives them.
 3. Opposite edges of the plot are the same place, so a reference near one edge counts at the other.
 4. A shaded region holds at least the share of the references that I chose, and no higher density
    level would.
-5. A residue is called an outlier exactly when its mark is outside the shading that's drawn.
-6. Every residue is either plotted once or listed with a reason, and every outlier is named.
+5. A residue is called an outlier exactly when its mark is outside the shading of its own panel.
+6. Every residue is either plotted once or listed with a reason, and every outlier is named. With
+   `--classes`, it's plotted in its own class's panel.
 7. My input files are never overwritten or added to.
 8. I'm warned exactly when the rules for warnings say so, with the right counts, and the picture
    shows each warning whole, in the same words as standard error.
 9. A warning never changes an angle, a region or a verdict.
 10. A bond that's refused for its length is never shown with a length from 1.00 to 2.00 Å.
+11. With `--classes`, a residue is judged by its own class's references alone. Changing another
+    class's references never changes its verdict, or its panel's shading.
 
 ## Other rules
 - Angles are rounded to 0.01° before they're printed, drawn or judged. 180° is written as -180°, and
@@ -39,9 +40,10 @@
   one that repeats a column that's used, or has a stray quote or a row of the wrong length.
 - A reference angle of 360° or more, either way, is refused, since programs write 360 or 999 for an
   undefined angle.
+- A reference row whose phi and psi are both empty or blank is skipped, whatever its class says.
 - A share is above 0 and up to 100, with at most two decimals. Their order and repeats don't matter.
-- Each warning has its own line on standard error, after the summary, and in the picture. None
-  changes the exit code.
+- Each warning has its own line on standard error, after the summary and any totals. In the picture,
+  they're below the panels and above the lists. None changes the exit code.
 - The first warning is of radians, if both angles of every reference are within 6.3° of zero, that
   limit included. It goes by the angles as they're judged, so 6.304° and 355° are both within it.
 - There's a warning if the region for a share below 100% holds every reference. It names the
@@ -50,7 +52,14 @@
   outlier if its cell's density, less its own weight, is below the largest region's level as drawn.
   There's a warning if those are more than twice the percentage that the largest share leaves out,
   and more than 0.1% of the references. Its percentage has two decimals, with halves rounded up.
-- Glycine (GLY or G) is a triangle, and proline (PRO or P) is a square. The one grid judges both.
+- Glycine (GLY or G) is a triangle, and proline (PRO or P) is a square.
 - An outlier with no room for a label beside it is still named in the list, and by its tooltip.
-- The picture is 1,100 pixels wide, unless a long title, name or warning needs more.
+- The picture is 1,100 pixels wide, or 2,200 with two panels or more, unless a long title, name or
+  warning needs more. A class's panel is as large as the single plot, and has its own legend. The
+  panels move apart if a legend needs the room.
+- A class with references has a panel and warnings even if the model has no such residue. A class
+  without any leaves no gap among the panels.
+- In the list of outliers, the class follows the angles, in parentheses.
+- A residue that only lacks references counts as not plotted, so it's left out of the totals. Their
+  percentages always have two decimals, and their counts have commas, as in 1,234.
 - In the CSV, `region` is the smallest share whose region holds the residue.

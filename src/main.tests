@@ -248,3 +248,45 @@ test "bonds that are only just refused are listed with lengths that are refused"
     }
   })
 }
+
+const with_glycines = """
+  chain,number,name,n_x,n_y,n_z,ca_x,ca_y,ca_z,c_x,c_y,c_z
+  A,1,MET,2.087,-0.913,0.766,3.538,-1.021,0.856,4.149,-1.383,-0.493
+  A,2,SER,3.507,-2.310,-1.198,3.936,-2.685,-2.539,3.901,-1.490,-3.485
+  A,3,LYS,2.988,-0.560,-3.222,2.776,0.578,-4.107,3.025,1.896,-3.381
+  A,4,GLY,3.747,2.800,-4.035,4.020,4.116,-3.471,4.981,4.021,-2.290
+  A,5,GLY,5.715,2.915,-2.218,6.761,2.754,-1.216,7.867,3.788,-1.401
+  A,6,ALA,8.247,4.022,-2.653,9.279,5.002,-2.970,8.848,6.407,-2.562
+  """
+
+const earlier_results = """
+  chain,number,name,phi,psi,status,region,reason,class,omega
+  A,1,MET,,,not plotted,,"first in its chain, so it has no phi",,
+  A,2,ALA,-62.99,-42.00,inside,50%,,general,177.01
+  A,3,ALA,-63.00,-42.00,inside,50%,,general,177.01
+  A,4,ALA,-63.04,-41.97,inside,50%,,general,177.04
+  A,5,ALA,-63.04,-41.94,inside,50%,,general,177.00
+  A,6,LEU,-120.03,135.07,inside,90%,,general,-176.03
+  A,7,GLY,59.92,35.04,not plotted,,there are no glycine references,glycine,175.03
+  A,8,GLY,60.00,34.99,not plotted,,there are no glycine references,glycine,178.00
+  A,9,ALA,,,not plotted,,"last in its chain, so it has no psi",,
+  """
+
+test "earlier results serve as references, and their classes are ignored" with scenarios {
+  with_tool(() => {
+    write_file("model", with_glycines)
+    write_file("refs", earlier_results.replace("glycine", "coil"))
+    result = run_command("model refs --csv --shares 80 --smoothing 0 --bins 4")
+    expect result.exit_code == 0
+    expect result.stdout == """
+      chain,number,name,phi,psi,status,region,reason
+      A,1,MET,,,not plotted,,"first in its chain, so it has no phi"
+      A,2,SER,-59.98,-29.99,inside,80%,
+      A,3,LYS,-119.97,134.98,outlier,,
+      A,4,GLY,70.03,19.96,inside,80%,
+      A,5,GLY,-62.97,-42.02,inside,80%,
+      A,6,ALA,,,not plotted,,"last in its chain, so it has no psi"
+
+      """
+  })
+}

@@ -129,12 +129,18 @@ fn angle_cell(row: Row, column: Str) -> Angle {
   angles.from_degrees(degrees)
 }
 
+// Returns none if both angles are empty, as they are for an unusable residue in our own results.
+fn read_pair(row: Row) -> Pair? {
+  if cell(row, "phi").is_empty() and cell(row, "psi").is_empty() { return none }
+  Pair { phi: angle_cell(row, "phi"), psi: angle_cell(row, "psi") }
+}
+
 pub fn read_references(text: Str) -> List<Pair> {
   claim if succeeds { result.size > 0 }
 
   var references = List<Pair>()
   header_line = each_row(text, ["phi", "psi"], [], row => {
-    references.push(Pair { phi: angle_cell(row, "phi"), psi: angle_cell(row, "psi") })
+    if read_pair(row) is some(pair) { references.push(pair) }
   })
 
   if references.is_empty() {

@@ -148,3 +148,21 @@ test "blank lines above a table move any mistake down by as many lines" (blanks:
   expect model_problem(above + model).starts_with("{model_line + blanks}: ")
   expect reference_problem(above + pairs).starts_with("{pairs_line + blanks}: ")
 }
+
+test "a reference row with neither angle is skipped" (first: Pair, others: List<Pair?>) {
+  pairs = others + [some(first), none]
+  empty = each(",", " , ", `"",""`)
+  rows = pairs.map(each_pair => match each_pair {
+    some(pair) => "{angles.text(pair.phi)},{angles.text(pair.psi)}\n"
+    none => "{empty}\n"
+  })
+
+  text = ("phi,psi\n" + rows.join("")).replace(",", each(",", "\t", ";"))
+  expect read_references(text) == pairs.filter_map(pair => pair)
+}
+
+test "a reference row with one angle is refused, and so is a table with no pair left" {
+  expect reference_problem("phi,psi\n1,2\n,\n3,\n") == "4: psi is empty"
+  expect reference_problem("phi,psi\n1,2\n,\n,4\n") == "4: phi is empty"
+  expect reference_problem("phi,psi\n,\n,\n") == "1: no angles follow the header"
+}

@@ -1,5 +1,5 @@
-// Finds phi and psi for each residue of a model, or the reason that it has none.
-import ./angles { Pair, Point }
+// Finds phi and psi for each residue of a model, or the reason that it has none, and its omega.
+import ./angles { Angle, Pair, Point }
 
 // The backbone atoms of one residue, in the order that they're bonded.
 pub data Atoms { n: Point?, ca: Point?, c: Point? }
@@ -65,9 +65,10 @@ pub type Measurement = measured(Pair) | unusable(Reason)
 const shortest_bond = 1.0
 const longest_bond = 2.0
 
+fn is_bond(from: Point, to: Point) -> Bool { shortest_bond <= (to - from).length() <= longest_bond }
+
 fn fault_in(bond: Bond, from: Point, to: Point) -> Reason? {
-  length = (to - from).length()
-  if shortest_bond <= length <= longest_bond { none } else { :broken(bond, length) }
+  if is_bond(from, to) { none } else { :broken(bond, (to - from).length()) }
 }
 
 spec fn are_bonded(from: Point?, to: Point?) -> Bool {
@@ -191,4 +192,13 @@ pub fn measure(model: [Residue], at: Size) -> Measurement {
   phi = angles.dihedral(previous_c, n, ca, c) else return :unusable(:in_a_line)
   psi = angles.dihedral(n, ca, c, next_n) else return :unusable(:in_a_line)
   :measured(Pair { phi, psi })
+}
+
+// Returns the twist about the bond that joins two residues, which is the later one's omega.
+pub fn omega_between(previous: Residue, residue: Residue) -> Angle? {
+  if previous.chain != residue.chain { return none }
+  (previous_ca, previous_c) = (try previous.atoms.ca, try previous.atoms.c)
+  (n, ca) = (try residue.atoms.n, try residue.atoms.ca)
+  is_unbroken = is_bond(previous_ca, previous_c) and is_bond(previous_c, n) and is_bond(n, ca)
+  if is_unbroken { angles.dihedral(previous_ca, previous_c, n, ca) } else { none }
 }

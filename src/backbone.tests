@@ -140,3 +140,44 @@ test "one straight corner is enough, even if the other twist is defined" {
 
   expect measure(model, 1) == :unusable(:in_a_line)
 }
+
+test "a chain gives back the omega that it was built with" (pairs: [Pair; 2], omega: Angle) {
+  model = chain_with(pairs, omega)
+  expect omega_between(model[0], model[1]) == omega
+}
+
+test "there's no omega across a gap, or between chains" (pairs: [Pair; 3]) {
+  model = chain_with(pairs)
+  expect omega_between(model[0], model[2]) is none
+  expect omega_between(model[0], Residue { ..model[1], chain: "B" }) is none
+}
+
+test "omega needs its four atoms, and no others" {
+  var model = helix_of(2)
+  model[0].atoms.n = none
+  model[1].atoms.c = none
+  expect omega_between(model[0], model[1]) == -18000
+
+  match each(0..4) {
+    0 => model[0].atoms.ca = none
+    1 => model[0].atoms.c = none
+    2 => model[1].atoms.n = none
+    else => model[1].atoms.ca = none
+  }
+
+  expect omega_between(model[0], model[1]) is none
+}
+
+test "a stray CA costs the next residue its omega, but not its phi and psi" {
+  (length, is_bonded) = each((0.999, false), (1.0, true), (2.0, true), (2.001, false))
+  var model = chain_with_bond(:before, 1.5)
+  model[0].atoms.ca = vec3(length, 0.0, -1.5)
+  expect omega_between(model[0], model[1]) == if is_bonded { some(0) } else { none }
+  expect measure(model, 1) is :measured(_)
+}
+
+test "there's no omega if three of its atoms are in a line" {
+  var model = chain_with_bond(:before, 1.5)
+  model[0].atoms.ca = vec3(0.0, 0.0, -3.0)
+  expect omega_between(model[0], model[1]) is none
+}

@@ -1,6 +1,6 @@
 // Models for the tests of several modules.
 import vectors { vec3 }
-import ./angles { Pair, Point }
+import ./angles { Angle, Pair, Point }
 import ./backbone { Atoms, Residue }
 
 // Places an atom at the end of a chain of three, by its bond's length, bend and twist.
@@ -14,11 +14,11 @@ fn next_atom(atoms: [Point], length: F64, bend_degrees: F64, twist_degrees: F64)
 }
 
 // Builds chain A, numbered from 1, with these angles and the usual bond lengths.
-pub fn chain_with(pairs: [Pair]) -> List<Residue> {
+pub fn chain_with(pairs: [Pair], omega: Angle = -18000) -> List<Residue> {
   var atoms: List<Point> = [vec3(-0.5, 1.4, 0.0), vec3(0.0, 0.0, 0.0), vec3(1.5, 0.0, 0.0)]
   for at in 1..pairs.size {
     atoms.push(next_atom(atoms, 1.33, 116.0, angles.to_degrees(pairs[at - 1].psi)))
-    atoms.push(next_atom(atoms, 1.46, 122.0, 180.0))
+    atoms.push(next_atom(atoms, 1.46, 122.0, angles.to_degrees(omega)))
     atoms.push(next_atom(atoms, 1.52, 111.0, angles.to_degrees(pairs[at].phi)))
   }
 

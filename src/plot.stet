@@ -2,6 +2,7 @@
 import markup
 import ./angles { Pair }
 import ./backbone { Residue }
+import ./classes
 import ./frame { Position, pixels }
 import ./labels
 import ./regions { Region }
@@ -20,10 +21,10 @@ table Shape | caption: Str    | outline: Str {
 }
 
 fn shape_of(residue: Residue) -> Shape {
-  match residue.name.upper_ascii() {
-    "GLY" | "G" => :triangle
-    "PRO" | "P" => :square
-    else => :circle
+  match classes.kind_of(residue) {
+    :glycine => :triangle
+    :proline => :square
+    :ile_val | :other => :circle
   }
 }
 

@@ -1,5 +1,5 @@
 // Sorts residues into the classes that have references of their own.
-import ./angles { Angle, per_degree }
+import ./angles { Angle, Pair, per_degree }
 import ./backbone { Residue }
 
 // These are in the order of the picture's panels.
@@ -11,6 +11,9 @@ pub table Class | label: Str {
   trans_proline | "trans-proline"
   cis_proline   | "cis-proline"
 }
+
+// A reference pair, and the class of the residue that it came from.
+pub data Reference { class: Class, pair: Pair }
 
 // The amino acids that are told apart.
 pub type Kind = glycine | proline | ile_val | other

@@ -3,6 +3,7 @@ import csv
 import vectors { vec3 }
 import ./angles { Angle, Pair, Point }
 import ./backbone { Atoms, Residue }
+import ./classes { Class, Reference }
 
 pub data BadTable { line: Int, problem: Text }
 
@@ -135,6 +136,8 @@ fn read_pair(row: Row) -> Pair? {
   Pair { phi: angle_cell(row, "phi"), psi: angle_cell(row, "psi") }
 }
 
+const no_pairs = "no angles follow the header"
+
 pub fn read_references(text: Str) -> List<Pair> {
   claim if succeeds { result.size > 0 }
 
@@ -143,9 +146,27 @@ pub fn read_references(text: Str) -> List<Pair> {
     if read_pair(row) is some(pair) { references.push(pair) }
   })
 
-  if references.is_empty() {
-    fail BadTable { line: header_line, problem: "no angles follow the header" }
-  }
+  if references.is_empty() { fail BadTable { line: header_line, problem: no_pairs } }
+  references
+}
 
+fn class_cell(row: Row) -> Class {
+  text = filled_cell(row, "class")
+  Class.all.first_where(class => class.label.equals_no_case_ascii(text)) else {
+    problem = "class must be one of {Class.all.map(class => class.label).join(", ")}"
+    fail BadTable { line: row.line, problem }
+  }
+}
+
+pub fn read_class_references(text: Str) -> List<Reference> {
+  claim if succeeds { result.size > 0 }
+
+  var references = List<Reference>()
+  header_line = each_row(text, ["phi", "psi", "class"], [], row => {
+    pair = read_pair(row) else return
+    references.push(Reference { class: class_cell(row), pair })
+  })
+
+  if references.is_empty() { fail BadTable { line: header_line, problem: no_pairs } }
   references
 }

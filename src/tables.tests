@@ -166,3 +166,45 @@ test "a reference row with one angle is refused, and so is a table with no pair 
   expect reference_problem("phi,psi\n1,2\n,\n,4\n") == "4: phi is empty"
   expect reference_problem("phi,psi\n,\n,\n") == "1: no angles follow the header"
 }
+
+fn class_problem(text: Str) -> Text {
+  _ = read_class_references(text) catch e { return "{e.line}: {e.problem}" }
+  "accepted"
+}
+
+test "references read back with their classes, in any letter case" (
+  first: Reference,
+  others: List<Reference>,
+) {
+  references = [first] + others
+  rows = references.map(reference => {
+    "{angles.text(reference.pair.psi)}, {reference.class.label} ,{angles.text(reference.pair.phi)}"
+  })
+
+  text = ("psi,class,phi\n" + rows.join("\n")).replace(",", each(",", "\t", ";"))
+  expect read_class_references(each(text, text.upper_ascii())) == references
+}
+
+test "a class that's empty or unknown is reported with its line" {
+  start = "phi,psi,class\n-63,-42,general\n,,\n"
+  expect class_problem(start + "-65,145, \n") == "4: class is empty"
+  expect class_problem(start + "-65,145,{each("proline", "ile_val", "GLY")}\n")
+    == "4: class must be one of general, glycine, ile-val, pre-proline, trans-proline, cis-proline"
+}
+
+test "the class column is needed just once, unless classes aren't read" {
+  expect class_problem("phi,psi\n-63,-42\n".replace(",", each(",", "\t", ";")))
+    == "1: the header lacks class"
+
+  twice = "phi,psi,class,Class\n1,2,,coil\n"
+  expect class_problem(twice) == "1: two columns have the same name"
+  expect reference_problem(twice) == "accepted"
+}
+
+test "a row with neither angle is skipped, whatever its class" {
+  skipped = "phi,psi,class\n,,{each("", "glycine", "coil")}\n"
+  expect read_class_references(skipped + "1,2,general\n")
+    == [Reference { class: :general, pair: Pair { phi: 100, psi: 200 } }]
+  expect class_problem(skipped) == "1: no angles follow the header"
+  expect class_problem(skipped + "1,,general\n") == "3: psi is empty"
+}

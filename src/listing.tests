@@ -1,8 +1,8 @@
 import ./angles { Pair }
+import ./panels { Settings }
 import ./picture { Picture }
 import ./plot
 import ./samples { Damage, damaged_chain, helix }
-import ./survey { Settings }
 
 fn rows_of(table: Str) -> List<List<Text>> {
   columns = ["chain", "number", "name", "phi", "psi", "status", "region", "reason"]

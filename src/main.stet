@@ -4,9 +4,10 @@ import io
 import system
 import ./density { Bins, Smoothing }
 import ./listing
+import ./panels { Settings }
 import ./plot
 import ./regions { Percent, Share }
-import ./survey { Settings, Survey }
+import ./survey { Survey }
 import ./tables
 
 const standard_output: Path = "/dev/stdout"
@@ -156,7 +157,7 @@ fn run(options: Options) {
   }
 
   io.print_error(result.summary())
-  for warning in result.warnings { io.print_error(warning.text()) }
+  for warning in result.panel.warnings { io.print_error(warning.text()) }
 }
 
 // Prints the message on standard error, with any control characters escaped, and returns the code.

@@ -5,6 +5,7 @@ import ./backbone { Residue }
 import ./classes
 import ./frame { Position, pixels }
 import ./labels
+import ./panels { Panel }
 import ./regions { Region }
 import ./sections { Section }
 import ./survey { Survey }
@@ -40,25 +41,25 @@ fn shade(rank: Size, count: Size) -> Text {
 
 // Traces the very cells that residues are judged by, in units of one cell. A smoothed contour would
 // look neater, but it could put a mark on the wrong side of the line.
-fn region_path(survey: Survey, region: Region) -> Text {
+fn region_path(panel: Panel, region: Region) -> Text {
   var path = ""
-  for row in 0..survey.grid.bins {
-    for run in region.runs(survey.grid, row) {
-      path.add("M{run.start} {survey.grid.bins - 1 - row}H{run.end}v1H{run.start}z")
+  for row in 0..panel.grid.bins {
+    for run in region.runs(panel.grid, row) {
+      path.add("M{run.start} {panel.grid.bins - 1 - row}H{run.end}v1H{run.start}z")
     }
   }
 
   path
 }
 
-fn shading(survey: Survey) -> Html {
+fn shading(panel: Panel) -> Html {
   var paths = List<Html>()
-  for rank, region in reverse survey.regions {
-    fill = shade(rank, survey.regions.size)
-    paths.push("<path class='region' fill='{fill}' d='{region_path(survey, region)}'/>\n")
+  for rank, region in reverse panel.regions {
+    fill = shade(rank, panel.regions.size)
+    paths.push("<path class='region' fill='{fill}' d='{region_path(panel, region)}'/>\n")
   }
 
-  bins = survey.grid.bins
+  bins = panel.grid.bins
   """
     <svg x="{frame.left}" y="{frame.top}" width="{frame.side}" height="{frame.side}" viewBox="0 0 {bins} {bins}">
     {paths}</svg>
@@ -124,7 +125,7 @@ fn outlier_labels(survey: Survey) -> Html {
 
 fn region_note(survey: Survey, region: Region) -> Text {
   residues = survey.entries.count(entry => {
-    entry.verdict is :inside(pair, _) and region.holds(survey.grid, pair)
+    entry.verdict is :inside(pair, _) and region.holds(survey.panel.grid, pair)
   })
 
   "{region.held.with_noun("reference", "references")}, {residues.with_noun("residue", "residues")}"
@@ -133,8 +134,8 @@ fn region_note(survey: Survey, region: Region) -> Text {
 fn legend(survey: Survey) -> Section {
   var key = Section(Position { x: frame.right + 28.0, y: frame.top - 8.0 })
   key.add_heading("Share of references")
-  for rank, region in survey.regions {
-    fill = shade(rank, survey.regions.size)
+  for rank, region in survey.panel.regions {
+    fill = shade(rank, survey.panel.regions.size)
     key.add_item(regions.share_text(region.share), at => {
       "<rect x='{at.x - 8.0}' y='{at.y - 7.0}' width='16' height='14' fill='{fill}'/>"
     })
@@ -150,9 +151,9 @@ fn legend(survey: Survey) -> Section {
   key.add_item("Outlier (off the shading)", at => symbol(:circle, at, is_outlier: true))
 
   key.add_heading("Density")
-  key.add_note(survey.reference_count.with_noun("reference", "references"))
-  key.add_note("{survey.grid.bins} × {survey.grid.bins} cells")
-  key.add_note("{survey.smoothing}° smoothing")
+  key.add_note(survey.panel.reference_count.with_noun("reference", "references"))
+  key.add_note("{survey.panel.grid.bins} × {survey.panel.grid.bins} cells")
+  key.add_note("{survey.panel.smoothing}° smoothing")
   key.add_note("Opposite edges are joined")
   key
 }
@@ -168,7 +169,7 @@ fn residue_lists(survey: Survey, top: F64) -> Section {
   }
 
   var lists = Section(Position { x: frame.left, y: top })
-  for warning in survey.warnings { lists.add_note(warning.text()) }
+  for warning in survey.panel.warnings { lists.add_note(warning.text()) }
   width = usual_width - frame.left - margin
   lists.add_list("Outliers", outliers, width)
   lists.add_list("Not plotted", omitted, width)
@@ -192,7 +193,7 @@ pub fn to_svg(survey: Survey, title: Str) -> Text {
     {style}<rect width="100%" height="100%" fill="#fff"/>
     <text class="title" x="{frame.left}" y="42">{title}</text>
     <text class="note" x="{frame.left}" y="66">{survey.summary()}</text>
-    {shading(survey)}
+    {shading(survey.panel)}
     {frame.axes()}
     {outlier_labels(survey)}
     {marks(survey)}

@@ -1,8 +1,8 @@
 import ./backbone
+import ./panels { Settings }
 import ./picture { Picture, Spot, numbers_in }
 import ./regions { Share }
 import ./samples { Damage, chain_with, damaged_chain, helix }
-import ./survey { Settings }
 
 type FewBins = Int where 1 <= it <= 24
 
@@ -43,7 +43,7 @@ test "by the axes and the legend, each place is shaded for the smallest share th
   result = Survey([], references + [helix], settings)
   seen = Picture(to_svg(result, "Title"))
   for pair in references + places {
-    holding = result.regions.filter(region => region.holds(result.grid, pair))
+    holding = result.panel.regions.filter(region => region.holds(result.panel.grid, pair))
     captions = seen.shade_at(seen.spot_of(pair)).map(fill => seen.captions_for("fill", fill))
     expect captions == holding
       .min_by(region => region.share)
@@ -223,7 +223,7 @@ test "each warning is whole on its own line, below the plot and the legend" {
   seen = Picture(to_svg(result, "Title"))
   (page, lines) = (seen.tags[0], seen.warnings())
   expect lines.size == 2
-  expect lines.map(line => line.text) == result.warnings.map(warning => warning.text())
+  expect lines.map(line => line.text) == result.panel.warnings.map(warning => warning.text())
 
   var above = 856.0  // The baseline of the name of the phi axis.
   for tag in seen.group("legend") {

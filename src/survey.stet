@@ -2,9 +2,9 @@
 // from one Survey, so they can't disagree.
 import ./angles { Pair }
 import ./backbone { Reason, Residue }
-import ./density { Bins, Grid, Smoothing }
+import ./density { Grid }
+import ./panels { Panel, Settings, is_right_size }
 import ./regions { Region, Share, is_in_order }
-import ./warnings { Warning }
 
 part proofs/survey
 
@@ -13,17 +13,8 @@ pub type Verdict = inside(Pair, Share) | outlier(Pair) | unusable(Reason)
 
 pub data Entry { residue: Residue, verdict: Verdict }
 
-pub data Settings { shares: List<Share>, bins: Bins, smoothing: Smoothing }
-
-// `regions` go from the smallest share to the largest, and `entries` are in the model's order.
-pub type Survey {
-  pub readonly grid: Grid,
-  pub readonly smoothing: Smoothing,
-  pub readonly reference_count: Size,
-  pub readonly regions: List<Region>,
-  pub readonly entries: List<Entry>,
-  pub readonly warnings: List<Warning>,
-}
+// `entries` are in the model's order.
+pub type Survey { pub readonly panel: Panel, pub readonly entries: List<Entry> }
 
 spec fn is_fair(verdict: Verdict, grid: Grid, shaded: [Region]) -> Bool {
   match verdict {
@@ -66,21 +57,6 @@ fn judge(pair: Pair, grid: Grid, shaded: [Region]) -> Verdict {
   :inside(pair, region.share)
 }
 
-fn regions_for(chosen: [Share], grid: Grid, references: [Pair]) -> List<Region> {
-  require references.size > 0
-  claim every share in chosen { result.any(region => region.share == share) }
-  claim every region in result { chosen.has(region.share) }
-  claim is_in_order(result)
-  claim every region in result { is_right_size(region, grid, references) }
-  claim every region in result {
-    region.held == references.count(pair => region.holds(grid, pair))
-  }
-
-  var shares = chosen.sorted()
-  shares.dedup()
-  shares.map(share => Region(grid, references, share))
-}
-
 pub fn Survey.new(model: [Residue], references: [Pair], settings: Settings) -> Survey {
   require references.size > 0
 
@@ -108,53 +84,22 @@ pub fn Survey.new(model: [Residue], references: [Pair], settings: Settings) -> S
     }
   }
 
-  // The grid is made from all of these references with these settings, which the legend reports.
-  claim result.grid == Grid(references, settings.bins, settings.smoothing)
-  claim identical(result.smoothing, settings.smoothing)
-  claim result.reference_count == references.size
-
-  // Each chosen share has one region, and there are no others.
-  claim every share in settings.shares { result.regions.any(region => region.share == share) }
-  claim every region in result.regions { settings.shares.has(region.share) }
-  claim is_in_order(result.regions)
-
-  // Each region counts the references that it holds, and they're at least its share.
-  claim every region in result.regions {
-    region.held == references.count(pair => region.holds(result.grid, pair))
-  }
-
-  claim every region in result.regions {
-    references.count(pair => region.holds(result.grid, pair)) * 10_000
-      >= region.share.units * references.size
-  }
-
-  // No higher level would hold it.
-  claim every region in result.regions {
-    references.count(pair => result.grid.density_at(pair) > region.level) * 10_000
-      < region.share.units * references.size
-  }
+  claim identical(result.panel, Panel(references, settings))
 
   // An outlier is in none of the regions, and any other plotted residue names the smallest share
   // whose region holds it.
-  claim every entry in result.entries { is_fair(entry.verdict, result.grid, result.regions) }
+  claim every entry in result.entries {
+    is_fair(entry.verdict, result.panel.grid, result.panel.regions)
+  }
 
   // However the regions are found, no ordinary residue is flagged and no unusual one is passed.
   // It's an outlier just when every chosen share of the references is in denser places than it is.
   claim every entry in result.entries {
-    is_flagged_rightly(entry.verdict, settings.shares, result.grid, references)
+    is_flagged_rightly(entry.verdict, settings.shares, result.panel.grid, references)
   }
 
-  // Each warning is given just when it's due, with the right figures. None of the claims above
-  // depends on them.
-  claim every warning: Warning {
-    result.warnings.has(warning)
-      == warnings.is_due(warning, references, result.grid, result.regions)
-  }
-
-  claim warnings.are_in_order(result.warnings)
-
-  grid = Grid(references, settings.bins, settings.smoothing)
-  shaded = regions_for(settings.shares, grid, references)
+  panel = Panel(references, settings)
+  (grid, shaded) = (panel.grid, panel.regions)
   entries = List.filled_by(model.size, at => Entry {
     residue: model[at],
     verdict: match backbone.measure(model, at) {
@@ -169,15 +114,7 @@ pub fn Survey.new(model: [Residue], references: [Pair], settings: Settings) -> S
     fair_is_flagged_rightly(entry.verdict, settings.shares, grid, shaded, references)
   }
 
-  found = warnings.find(references, grid, shaded)
-  Survey {
-    grid,
-    smoothing: settings.smoothing,
-    reference_count: references.size,
-    regions: shaded,
-    entries,
-    warnings: found,
-  }
+  Survey { panel, entries }
 }
 
 // A region holds a pair exactly when one of the runs that are shaded for it covers the pair's cell.

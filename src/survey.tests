@@ -10,7 +10,7 @@ fn survey_of(pairs: [Pair], references: [Pair]) -> Survey {
 
 test "a residue gets the smallest share whose region holds it" {
   survey = survey_of([helix, sheet, strained], [helix, helix, sheet])
-  expect survey.regions.map(region => region.share.units) == [5000, 10000]
+  expect survey.panel.regions.map(region => region.share.units) == [5000, 10000]
   expect survey.entries.map(entry => entry.verdict) == [
     :unusable(:chain_start),
     :inside(helix, 50),
@@ -38,8 +38,8 @@ test "a model is never an outlier against all of its own angles" (first: Pair, o
 }
 
 test "there's a warning if a share below 100% can't leave out any reference" {
-  expect survey_of([], [helix, helix, sheet]).warnings == [:too_sparse(1, 3)]
-  expect survey_of([], [helix, sheet]).warnings == [:holds_all(50)]
+  expect survey_of([], [helix, helix, sheet]).panel.warnings == [:too_sparse(1, 3)]
+  expect survey_of([], [helix, sheet]).panel.warnings == [:holds_all(50)]
 }
 
 type FewBins = Int where 1 <= it <= 12
@@ -53,12 +53,12 @@ test "if one change to the references or the settings places the edge, the warni
 ) {
   references = [first] + others
   settings = Settings { shares: [50], bins, smoothing: F64(degrees) }
-  [.., warning] = Survey([], references, settings).warnings else return
+  [.., warning] = Panel(references, settings).warnings else return
   if warning is not :holds_all(_) { return }
   remedies = [
-    ("too few of them", Survey([], references + [helix, helix, sheet], settings)),
-    ("too little smoothing", Survey([], references, Settings { ..settings, smoothing: 60.0 })),
-    ("too few bins", Survey([], references, Settings { ..settings, bins: 36 })),
+    ("too few of them", Panel(references + [helix, helix, sheet], settings)),
+    ("too little smoothing", Panel(references, Settings { ..settings, smoothing: 60.0 })),
+    ("too few bins", Panel(references, Settings { ..settings, bins: 36 })),
   ]
 
   for (cause, mended) in remedies {

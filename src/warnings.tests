@@ -1,9 +1,9 @@
 import ./density { Bins }
+import ./panels { Panel, Settings }
 import ./samples { helix }
-import ./survey { Settings, Survey }
 
 fn warnings_of(references: [Pair], shares: [Share], bins: Bins = 4) -> List<Warning> {
-  Survey([], references, Settings { shares: copy shares, bins, smoothing: 0.0 }).warnings
+  Panel(references, Settings { shares: copy shares, bins, smoothing: 0.0 }).warnings
 }
 
 test "references may be in radians if every angle is within 6.3 degrees of zero" {

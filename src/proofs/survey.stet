@@ -1,12 +1,6 @@
 // Why judging by the regions is the same as counting the references in denser places.
 part of survey
 
-spec fn is_right_size(region: Region, grid: Grid, references: [Pair]) -> Bool {
-  references.count(pair => grid.density_at(pair) > region.level) * 10_000
-    < region.share.units * references.size
-    <= references.count(pair => grid.density_at(pair) >= region.level) * 10_000
-}
-
 proof fn fair_is_flagged_rightly(
   verdict: Verdict,
   shares: [Share],

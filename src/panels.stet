@@ -1,0 +1,87 @@
+// Works out all that comes from one set of references: a grid, its regions and any warnings.
+import ./angles { Pair }
+import ./density { Bins, Grid, Smoothing }
+import ./regions { Region, Share, is_in_order }
+import ./warnings { Warning }
+
+pub data Settings { shares: List<Share>, bins: Bins, smoothing: Smoothing }
+
+// `regions` go from the smallest share to the largest.
+pub type Panel {
+  pub readonly grid: Grid,
+  pub readonly smoothing: Smoothing,
+  pub readonly reference_count: Size,
+  pub readonly regions: List<Region>,
+  pub readonly warnings: List<Warning>,
+}
+
+pub spec fn is_right_size(region: Region, grid: Grid, references: [Pair]) -> Bool {
+  references.count(pair => grid.density_at(pair) > region.level) * 10_000
+    < region.share.units * references.size
+    <= references.count(pair => grid.density_at(pair) >= region.level) * 10_000
+}
+
+fn regions_for(chosen: [Share], grid: Grid, references: [Pair]) -> List<Region> {
+  require references.size > 0
+  claim every share in chosen { result.any(region => region.share == share) }
+  claim every region in result { chosen.has(region.share) }
+  claim is_in_order(result)
+  claim every region in result { is_right_size(region, grid, references) }
+  claim every region in result {
+    region.held == references.count(pair => region.holds(grid, pair))
+  }
+
+  var shares = chosen.sorted()
+  shares.dedup()
+  shares.map(share => Region(grid, references, share))
+}
+
+pub fn Panel.new(references: [Pair], settings: Settings) -> Panel {
+  require references.size > 0
+
+  // The grid is made from all of these references with these settings, which the legend reports.
+  claim result.grid == Grid(references, settings.bins, settings.smoothing)
+  claim identical(result.smoothing, settings.smoothing)
+  claim result.reference_count == references.size
+
+  // Each chosen share has one region, and there are no others.
+  claim every share in settings.shares { result.regions.any(region => region.share == share) }
+  claim every region in result.regions { settings.shares.has(region.share) }
+  claim is_in_order(result.regions)
+
+  // Each region counts the references that it holds, and they're at least its share.
+  claim every region in result.regions {
+    region.held == references.count(pair => region.holds(result.grid, pair))
+  }
+
+  claim every region in result.regions {
+    references.count(pair => region.holds(result.grid, pair)) * 10_000
+      >= region.share.units * references.size
+  }
+
+  // No higher level would hold it.
+  claim every region in result.regions {
+    references.count(pair => result.grid.density_at(pair) > region.level) * 10_000
+      < region.share.units * references.size
+  }
+
+  // Each warning is given just when it's due, with the right figures. None of the claims above
+  // depends on them.
+  claim every warning: Warning {
+    result.warnings.has(warning)
+      == warnings.is_due(warning, references, result.grid, result.regions)
+  }
+
+  claim warnings.are_in_order(result.warnings)
+
+  grid = Grid(references, settings.bins, settings.smoothing)
+  shaded = regions_for(settings.shares, grid, references)
+  found = warnings.find(references, grid, shaded)
+  Panel {
+    grid,
+    smoothing: settings.smoothing,
+    reference_count: references.size,
+    regions: shaded,
+    warnings: found,
+  }
+}

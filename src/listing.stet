@@ -10,6 +10,9 @@ fn verdict_cells(verdict: Verdict) -> List<Text> {
       [angles.text(pair.phi), angles.text(pair.psi), "inside", regions.share_text(share), ""]
     }
     :outlier(pair) => [angles.text(pair.phi), angles.text(pair.psi), "outlier", "", ""]
+    :no_references(pair, class) => {
+      [angles.text(pair.phi), angles.text(pair.psi), "not plotted", "", class.no_references_text()]
+    }
     :unusable(reason) => ["", "", "not plotted", "", reason.text()]
   }
 }

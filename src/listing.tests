@@ -20,7 +20,7 @@ test "the table has a row for each residue, which says what the picture shows" (
 ) {
   model = damaged_chain(residues)
   settings = Settings { shares: [90, 50], bins: 6, smoothing: 40.0 }
-  result = Survey(model, references + [helix], settings)
+  result = Survey(model, :pooled(references + [helix]), settings)
   (rows, seen) = (rows_of(to_csv(result)), Picture(plot.to_svg(result, "Title")))
   (marks, omitted) = (seen.marks(), seen.list("Not plotted"))
   expect rows.size == model.size
@@ -43,8 +43,12 @@ test "the table has a row for each residue, which says what the picture shows" (
 test "a name can't add a cell or a row" {
   var model = samples.helix_of(3)
   model[1].name = each("a,b", `say "a"`, "a\nb", "a\r\nb")
-  rows =
-    rows_of(to_csv(Survey(model, [helix], Settings { shares: [100], bins: 6, smoothing: 0.0 })))
+  rows = rows_of(to_csv(Survey(model, :pooled([helix]), Settings {
+    shares: [100],
+    bins: 6,
+    smoothing: 0.0,
+  })))
+
   expect rows.size == 3
   expect rows[1] == ["A", "2", model[1].name, "-60.00", "-45.00", "inside", "100%", ""]
 }

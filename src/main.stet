@@ -109,8 +109,9 @@ fn run(options: Options) {
   }
 
   // The survey gets the tables as they were read, and the settings that were asked for.
-  claim before Survey.new(residues, pairs, chosen) {
+  claim before Survey.new(residues, given, chosen) {
     (any tables.read_model(_) returned found { identical(found, residues) })
+      and given is :pooled(pairs)
       and tables.read_references(_) returned pairs
       and chosen.shares == options.shares.list
       and chosen.bins == options.bins
@@ -149,7 +150,7 @@ fn run(options: Options) {
     smoothing: options.smoothing,
   }
 
-  result = Survey(model, references, settings)
+  result = Survey(model, :pooled(references), settings)
   title = options.title else "Ramachandran plot"
   output = if options.csv { listing.to_csv(result) } else { plot.to_svg(result, title) }
   io.save_or_print(options.out?.path(), add => add(output)) catch e {
@@ -157,7 +158,7 @@ fn run(options: Options) {
   }
 
   io.print_error(result.summary())
-  for warning in result.panel.warnings { io.print_error(warning.text()) }
+  for line in result.warning_lines() { io.print_error(line) }
 }
 
 // Prints the message on standard error, with any control characters escaped, and returns the code.

@@ -1,13 +1,33 @@
 // Works out all that comes from one set of references: a grid, its regions and any warnings.
 import ./angles { Pair }
+import ./classes { Class, Reference }
 import ./density { Bins, Grid, Smoothing }
 import ./regions { Region, Share, is_in_order }
 import ./warnings { Warning }
 
 pub data Settings { shares: List<Share>, bins: Bins, smoothing: Smoothing }
 
-// `regions` go from the smallest share to the largest.
+// Either one set judges every residue, or each class has its own.
+pub type References = pooled(List<Pair>) | by_class(List<Reference>)
+
+pub fn References.size(self) -> Size {
+  match self {
+    :pooled(pairs) => pairs.size
+    :by_class(rows) => rows.size
+  }
+}
+
+// The pairs that judge a class. Pooled references judge the residues that are given none.
+pub fn References.pairs_for(self, class: Class?) -> List<Pair> {
+  match self {
+    :pooled(pairs) => if class is none { pairs } else { [] }
+    :by_class(rows) => rows.filter(row => row.class == class).map(row => row.pair)
+  }
+}
+
+// `class` is none for pooled references. `regions` go from the smallest share to the largest.
 pub type Panel {
+  pub readonly class: Class?,
   pub readonly grid: Grid,
   pub readonly smoothing: Smoothing,
   pub readonly reference_count: Size,
@@ -36,7 +56,7 @@ fn regions_for(chosen: [Share], grid: Grid, references: [Pair]) -> List<Region> 
   shares.map(share => Region(grid, references, share))
 }
 
-pub fn Panel.new(references: [Pair], settings: Settings) -> Panel {
+pub fn Panel.new(references: [Pair], settings: Settings, class: Class? = none) -> Panel {
   require references.size > 0
 
   // The grid is made from all of these references with these settings, which the legend reports.
@@ -78,10 +98,24 @@ pub fn Panel.new(references: [Pair], settings: Settings) -> Panel {
   shaded = regions_for(settings.shares, grid, references)
   found = warnings.find(references, grid, shaded)
   Panel {
+    class,
     grid,
     smoothing: settings.smoothing,
     reference_count: references.size,
     regions: shaded,
     warnings: found,
+  }
+}
+
+// A class with no references has no panel.
+pub fn References.to_panels(self, settings: Settings) -> List<Panel> {
+  require @size() > 0
+
+  match self {
+    :pooled(pairs) => [Panel(pairs, settings)]
+    :by_class(_) => Class.all.filter_map(class => {
+      pairs = @pairs_for(class)
+      if pairs.is_empty() { none } else { some(Panel(pairs, settings, class)) }
+    })
   }
 }

@@ -88,7 +88,7 @@ fn marks(survey: Survey) -> Html {
     match entry.verdict {
       :inside(pair, _) => inside.push(mark(entry.residue, pair, is_outlier: false))
       :outlier(pair) => outliers.push(mark(entry.residue, pair, is_outlier: true))
-      :unusable(_) => {}
+      :no_references(_, _) | :unusable(_) => {}
     }
   }
 
@@ -109,7 +109,7 @@ fn label(name: Str, mark_at: Position, placement: labels.Placement) -> Html {
 fn outlier_labels(survey: Survey) -> Html {
   var space = labels.Space(survey.entries.filter_map(entry => match entry.verdict {
     :inside(pair, _) | :outlier(pair) => some(frame.position_of(pair))
-    :unusable(_) => none
+    :no_references(_, _) | :unusable(_) => none
   }))
 
   var placed = List<Html>()
@@ -125,7 +125,7 @@ fn outlier_labels(survey: Survey) -> Html {
 
 fn region_note(survey: Survey, region: Region) -> Text {
   residues = survey.entries.count(entry => {
-    entry.verdict is :inside(pair, _) and region.holds(survey.panel.grid, pair)
+    entry.verdict is :inside(pair, _) and region.holds(survey.panels[0].grid, pair)
   })
 
   "{region.held.with_noun("reference", "references")}, {residues.with_noun("residue", "residues")}"
@@ -134,8 +134,8 @@ fn region_note(survey: Survey, region: Region) -> Text {
 fn legend(survey: Survey) -> Section {
   var key = Section(Position { x: frame.right + 28.0, y: frame.top - 8.0 })
   key.add_heading("Share of references")
-  for rank, region in survey.panel.regions {
-    fill = shade(rank, survey.panel.regions.size)
+  for rank, region in survey.panels[0].regions {
+    fill = shade(rank, survey.panels[0].regions.size)
     key.add_item(regions.share_text(region.share), at => {
       "<rect x='{at.x - 8.0}' y='{at.y - 7.0}' width='16' height='14' fill='{fill}'/>"
     })
@@ -151,9 +151,9 @@ fn legend(survey: Survey) -> Section {
   key.add_item("Outlier (off the shading)", at => symbol(:circle, at, is_outlier: true))
 
   key.add_heading("Density")
-  key.add_note(survey.panel.reference_count.with_noun("reference", "references"))
-  key.add_note("{survey.panel.grid.bins} × {survey.panel.grid.bins} cells")
-  key.add_note("{survey.panel.smoothing}° smoothing")
+  key.add_note(survey.panels[0].reference_count.with_noun("reference", "references"))
+  key.add_note("{survey.panels[0].grid.bins} × {survey.panels[0].grid.bins} cells")
+  key.add_note("{survey.panels[0].smoothing}° smoothing")
   key.add_note("Opposite edges are joined")
   key
 }
@@ -164,12 +164,14 @@ fn residue_lists(survey: Survey, top: F64) -> Section {
     match entry.verdict {
       :inside(_, _) => {}
       :outlier(pair) => outliers.push(describe(entry.residue, pair))
+      :no_references(_, class) =>
+        omitted.push("{entry.residue.label()}: {class.no_references_text()}")
       :unusable(reason) => omitted.push("{entry.residue.label()}: {reason.text()}")
     }
   }
 
   var lists = Section(Position { x: frame.left, y: top })
-  for warning in survey.panel.warnings { lists.add_note(warning.text()) }
+  for line in survey.warning_lines() { lists.add_note(line) }
   width = usual_width - frame.left - margin
   lists.add_list("Outliers", outliers, width)
   lists.add_list("Not plotted", omitted, width)
@@ -193,7 +195,7 @@ pub fn to_svg(survey: Survey, title: Str) -> Text {
     {style}<rect width="100%" height="100%" fill="#fff"/>
     <text class="title" x="{frame.left}" y="42">{title}</text>
     <text class="note" x="{frame.left}" y="66">{survey.summary()}</text>
-    {shading(survey.panel)}
+    {shading(survey.panels[0])}
     {frame.axes()}
     {outlier_labels(survey)}
     {marks(survey)}

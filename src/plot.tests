@@ -7,7 +7,10 @@ import ./samples { Damage, chain_with, damaged_chain, helix }
 type FewBins = Int where 1 <= it <= 24
 
 fn svg_of(model: [Residue], references: [Pair], bins: FewBins = 12) -> Text {
-  to_svg(Survey(model, references, Settings { shares: [50, 90], bins, smoothing: 30.0 }), "Title")
+  to_svg(
+    Survey(model, :pooled(references), Settings { shares: [50, 90], bins, smoothing: 30.0 }),
+    "Title",
+  )
 }
 
 fn between(text: Str, opening: Str, closing: Str) -> Text {
@@ -40,10 +43,10 @@ test "by the axes and the legend, each place is shaded for the smallest share th
   bins: FewBins,
 ) {
   settings = Settings { shares: [90, 20, 100, 55.5], bins, smoothing: 30.0 }
-  result = Survey([], references + [helix], settings)
+  result = Survey([], :pooled(references + [helix]), settings)
   seen = Picture(to_svg(result, "Title"))
   for pair in references + places {
-    holding = result.panel.regions.filter(region => region.holds(result.panel.grid, pair))
+    holding = result.panels[0].regions.filter(region => region.holds(result.panels[0].grid, pair))
     captions = seen.shade_at(seen.spot_of(pair)).map(fill => seen.captions_for("fill", fill))
     expect captions == holding
       .min_by(region => region.share)
@@ -178,7 +181,7 @@ test "a long title or name doesn't run off the page" {
   (title, name) = each(("0".repeat(90), "ALA"), ("Title", "0".repeat(150)))
   var model = samples.helix_of(1)
   model[0].name = name
-  result = Survey(model, [helix], Settings { shares: [100], bins: 1, smoothing: 0.0 })
+  result = Survey(model, :pooled([helix]), Settings { shares: [100], bins: 1, smoothing: 0.0 })
   width = Picture(to_svg(result, title)).tags[0].number("width")
   expect width > 84.0 + 0.556 * max(22.0 * F64(title.size), 13.0 * F64(name.size))
 }
@@ -206,7 +209,7 @@ test "the title and the listed lines end on the page, whatever they're made of" 
   glyph = each(Glyph.all)
   var model = samples.helix_of(1)
   model[0].name = glyph.text.repeat(name_size)
-  result = Survey(model, [helix], Settings { shares: [100], bins: 1, smoothing: 0.0 })
+  result = Survey(model, :pooled([helix]), Settings { shares: [100], bins: 1, smoothing: 0.0 })
   width = Picture(to_svg(result, glyph.text.repeat(title_size))).tags[0].number("width")
   expect 84.0 + 22.0 * glyph.bold * F64(title_size) < width
 
@@ -219,11 +222,11 @@ test "each warning is whole on its own line, below the plot and the legend" {
   references =
     List.filled_by(144, at => Pair { phi: at / 12 * 100 - 600, psi: at % 12 * 100 - 600 })
   shares: List<Share> = each([100], List.filled_by(30, at => Share.units(10_000 - at)))
-  result = Survey([], references, Settings { shares, bins: 360, smoothing: 0.0 })
+  result = Survey([], :pooled(references), Settings { shares, bins: 360, smoothing: 0.0 })
   seen = Picture(to_svg(result, "Title"))
   (page, lines) = (seen.tags[0], seen.warnings())
   expect lines.size == 2
-  expect lines.map(line => line.text) == result.panel.warnings.map(warning => warning.text())
+  expect lines.map(line => line.text) == result.panels[0].warnings.map(warning => warning.text())
 
   var above = 856.0  // The baseline of the name of the phi axis.
   for tag in seen.group("legend") {

@@ -34,6 +34,16 @@ pub const helix = Pair { phi: -6000, psi: -4500 }
 
 pub fn helix_of(size: Size) -> List<Residue> { chain_with(List.filled(size, helix)) }
 
+// One amino acid of each kind that the classes tell apart.
+pub type Amino = ala | gly | val | pro
+
+// Puts the residues between two more, so that they all have angles.
+pub fn peptide_with(residues: [(Amino, Pair)], omega: Angle = -18000) -> List<Residue> {
+  var model = chain_with([helix] + residues.map(residue => residue.1) + [helix], omega)
+  for at, (amino, _) in residues { model[at + 1].name = amino.name.upper_ascii() }
+  model
+}
+
 pub type Damage = intact | lose_n | lose_ca | lose_c | stray_ca | other_chain
 
 pub fn damaged_chain(residues: [(Pair, Damage)]) -> List<Residue> {

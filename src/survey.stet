@@ -1,20 +1,30 @@
 // Judges every residue of a model against the references. The picture and the table are both made
 // from one Survey, so they can't disagree.
-import ./angles { Pair }
+import ./angles { Angle, Pair }
 import ./backbone { Reason, Residue }
+import ./classes { Class }
 import ./density { Grid }
-import ./panels { Panel, Settings, is_right_size }
+import ./panels { Panel, References, Settings, is_right_size }
 import ./regions { Region, Share, is_in_order }
 
 part proofs/survey
 
 // `inside` has the smallest share whose region holds the residue.
-pub type Verdict = inside(Pair, Share) | outlier(Pair) | unusable(Reason)
+pub type Verdict =
+  | inside(Pair, Share)
+  | outlier(Pair)
+  | no_references(Pair, Class)
+  | unusable(Reason)
 
-pub data Entry { residue: Residue, verdict: Verdict }
+// `class` and `omega` are none if the references are pooled, or the residue is unusable.
+pub data Entry { residue: Residue, verdict: Verdict, class: Class? = none, omega: Angle? = none }
 
-// `entries` are in the model's order.
-pub type Survey { pub readonly panel: Panel, pub readonly entries: List<Entry> }
+// `entries` are in the model's order. Each belongs to the panel that has its `class`.
+pub type Survey {
+  pub readonly is_by_class: Bool,
+  pub readonly panels: List<Panel>,
+  pub readonly entries: List<Entry>,
+}
 
 spec fn is_fair(verdict: Verdict, grid: Grid, shaded: [Region]) -> Bool {
   match verdict {
@@ -25,7 +35,7 @@ spec fn is_fair(verdict: Verdict, grid: Grid, shaded: [Region]) -> Bool {
         }
     }
     :outlier(pair) => every region in shaded { not region.holds(grid, pair) }
-    :unusable(_) => true
+    :no_references(_, _) | :unusable(_) => true
   }
 }
 
@@ -44,21 +54,45 @@ spec fn is_flagged_rightly(
   match verdict {
     :inside(pair, _) => any share in shares { not is_outranked(pair, share, grid, references) }
     :outlier(pair) => every share in shares { is_outranked(pair, share, grid, references) }
-    :unusable(_) => true
+    :no_references(_, _) | :unusable(_) => true
   }
 }
 
-fn judge(pair: Pair, grid: Grid, shaded: [Region]) -> Verdict {
-  proved require is_in_order(shaded)
-  claim is_fair(result, grid, shaded)
+fn judge(pair: Pair, panel: Panel) -> Verdict {
+  proved require is_in_order(panel.regions)
+  claim is_fair(result, panel.grid, panel.regions)
   claim result is :inside(judged, _) | :outlier(judged) and judged == pair
 
-  region = shaded.first_where(region => region.holds(grid, pair)) else return :outlier(pair)
+  region =
+    panel.regions.first_where(region => region.holds(panel.grid, pair)) else return :outlier(pair)
   :inside(pair, region.share)
 }
 
-pub fn Survey.new(model: [Residue], references: [Pair], settings: Settings) -> Survey {
-  require references.size > 0
+fn entry_at(model: [Residue], at: Size, all_panels: [Panel], is_by_class: Bool) -> Entry {
+  require at < model.size
+
+  residue = model[at]
+  pair = match backbone.measure(model, at) {
+    :measured(measured) => measured
+    :unusable(reason) => return Entry { residue, verdict: :unusable(reason) }
+  }
+
+  if not is_by_class {
+    return Entry { residue, verdict: judge(pair, all_panels[0]) }
+  }
+
+  omega = backbone.omega_between(model[at - 1], residue)
+  class = classes.classify(residue, omega, model[at + 1])
+  verdict = match all_panels.first_where(panel => panel.class == class) {
+    some(panel) => judge(pair, panel)
+    none => :no_references(pair, class)
+  }
+
+  Entry { residue, verdict, class, omega }
+}
+
+pub fn Survey.new(model: [Residue], references: References, settings: Settings) -> Survey {
+  require references.size() > 0
 
   // Every residue has one entry.
   claim result.entries.size == model.size
@@ -79,42 +113,44 @@ pub fn Survey.new(model: [Residue], references: [Pair], settings: Settings) -> S
   // It's plotted at its own angles, or else the reason that's given is true of it.
   claim every at, entry in result.entries {
     match entry.verdict {
-      :inside(pair, _) | :outlier(pair) => backbone.has_angles(model, at, pair)
+      :inside(pair, _) | :outlier(pair) | :no_references(pair, _) =>
+        backbone.has_angles(model, at, pair)
       :unusable(reason) => backbone.has_fault(model, at, reason)
     }
   }
 
-  claim identical(result.panel, Panel(references, settings))
+  // Each panel is made from all of its own references, and from no others.
+  claim every panel in result.panels {
+    identical(panel, Panel(references.pairs_for(panel.class), settings, panel.class))
+  }
 
-  // An outlier is in none of the regions, and any other plotted residue names the smallest share
-  // whose region holds it.
+  // An outlier is in none of its panel's regions, and any other plotted residue names the smallest
+  // share whose region holds it.
   claim every entry in result.entries {
-    is_fair(entry.verdict, result.panel.grid, result.panel.regions)
+    every panel in result.panels {
+      if panel.class == entry.class { is_fair(entry.verdict, panel.grid, panel.regions) }
+    }
   }
 
   // However the regions are found, no ordinary residue is flagged and no unusual one is passed.
-  // It's an outlier just when every chosen share of the references is in denser places than it is.
+  // It's an outlier just when every chosen share of its references is in denser places than it is.
   claim every entry in result.entries {
-    is_flagged_rightly(entry.verdict, settings.shares, result.panel.grid, references)
+    every panel in result.panels {
+      if panel.class == entry.class {
+        is_flagged_rightly(
+          entry.verdict,
+          settings.shares,
+          panel.grid,
+          references.pairs_for(entry.class),
+        )
+      }
+    }
   }
 
-  panel = Panel(references, settings)
-  (grid, shaded) = (panel.grid, panel.regions)
-  entries = List.filled_by(model.size, at => Entry {
-    residue: model[at],
-    verdict: match backbone.measure(model, at) {
-      :measured(pair) => judge(pair, grid, shaded)
-      :unusable(reason) => :unusable(reason)
-    },
-  })
-
-  prove every entry in entries {
-    is_flagged_rightly(entry.verdict, settings.shares, grid, references)
-  } by {
-    fair_is_flagged_rightly(entry.verdict, settings.shares, grid, shaded, references)
-  }
-
-  Survey { panel, entries }
+  all_panels = references.to_panels(settings)
+  is_by_class = references is :by_class(_)
+  entries = List.filled_by(model.size, at => entry_at(model, at, all_panels, is_by_class))
+  Survey { is_by_class, panels: all_panels, entries }
 }
 
 // A region holds a pair exactly when one of the runs that are shaded for it covers the pair's cell.
@@ -125,10 +161,13 @@ pub proof fn judged_as_shaded(grid: Grid, region: Region, pair: Pair) {
 }
 
 pub fn Survey.summary(self) -> Text {
-  unusable = @entries.count(entry => entry.verdict is :unusable(_))
-  outliers = @entries.count(entry => entry.verdict is :outlier(_))
+  plotted = @entries.count(entry => entry.verdict is :inside(_, _) | :outlier(_))
+  outliers = @entries.count(entry => entry.verdict is :outlier(_)).with_noun("outlier", "outliers")
   residues = @entries.size.with_noun("residue", "residues")
-  plotted = (@entries.size - unusable).with_commas()
-  "{residues}: {plotted} plotted, including {outliers.with_noun("outlier", "outliers")}, and "
-    + "{unusable.with_commas()} not plotted"
+  "{residues}: {plotted.with_commas()} plotted, including {outliers}, and "
+    + "{(@entries.size - plotted).with_commas()} not plotted"
+}
+
+pub fn Survey.warning_lines(self) -> List<Text> {
+  @panels.flat_map(panel => panel.warnings.map(warning => warning.text(panel.class)))
 }

@@ -1,16 +1,17 @@
-import ./samples { chain_with, helix }
+import ./classes { Reference }
+import ./samples { Amino, chain_with, helix, peptide_with }
 
 const sheet = Pair { phi: -12000, psi: 13000 }
 const strained = Pair { phi: 7000, psi: -10000 }
 
 fn survey_of(pairs: [Pair], references: [Pair]) -> Survey {
   settings = Settings { shares: [100, 50, 100], bins: 36, smoothing: 10.0 }
-  Survey(chain_with([helix] + pairs + [helix]), references, settings)
+  Survey(chain_with([helix] + pairs + [helix]), :pooled(references), settings)
 }
 
 test "a residue gets the smallest share whose region holds it" {
   survey = survey_of([helix, sheet, strained], [helix, helix, sheet])
-  expect survey.panel.regions.map(region => region.share.units) == [5000, 10000]
+  expect survey.panels[0].regions.map(region => region.share.units) == [5000, 10000]
   expect survey.entries.map(entry => entry.verdict) == [
     :unusable(:chain_start),
     :inside(helix, 50),
@@ -38,8 +39,8 @@ test "a model is never an outlier against all of its own angles" (first: Pair, o
 }
 
 test "there's a warning if a share below 100% can't leave out any reference" {
-  expect survey_of([], [helix, helix, sheet]).panel.warnings == [:too_sparse(1, 3)]
-  expect survey_of([], [helix, sheet]).panel.warnings == [:holds_all(50)]
+  expect survey_of([], [helix, helix, sheet]).panels[0].warnings == [:too_sparse(1, 3)]
+  expect survey_of([], [helix, sheet]).panels[0].warnings == [:holds_all(50)]
 }
 
 type FewBins = Int where 1 <= it <= 12
@@ -63,5 +64,51 @@ test "if one change to the references or the settings places the edge, the warni
 
   for (cause, mended) in remedies {
     if mended.regions[0].held < mended.reference_count { expect warning.text().contains(cause) }
+  }
+}
+
+const coarse = Settings { shares: [90, 50], bins: 6, smoothing: 30.0 }
+
+test "the same angles can be sound for one class and an outlier for another" {
+  model = peptide_with([(:gly, strained), (:ala, strained), (:val, sheet)])
+  references: List<Reference> = [
+    Reference { class: :glycine, pair: strained },
+    Reference { class: :general, pair: helix },
+  ]
+  survey = Survey(model, :by_class(references), coarse)
+  expect survey.entries[1..4].map(entry => entry.verdict)
+    == [:inside(strained, 50), :outlier(strained), :no_references(sheet, :ile_val)]
+  expect survey.summary() == "5 residues: 2 plotted, including 1 outlier, and 3 not plotted"
+  expect survey.warning_lines().map(line => "{line.cut(':').0}")
+    == ["Warning (general)", "Warning (glycine)"]
+}
+
+test "each class is judged just as if its references were the only ones" (
+  residues: List<(Amino, Pair)>,
+  omega: Angle,
+  first: Reference,
+  others: List<Reference>,
+) {
+  (model, references) = (peptide_with(residues, omega), [first] + others)
+  survey = Survey(model, :by_class(references), coarse)
+  for class in Class.all {
+    own = references.filter(row => row.class == class).map(row => row.pair)
+    found = survey.panels.filter(panel => panel.class == class)
+    expect found.size == min(own.size, 1)
+    if own.is_empty() {
+      for entry in survey.entries {
+        expect (entry.class == class)
+          == (entry.verdict is :no_references(_, named) and named == class)
+      }
+
+      continue
+    }
+
+    alone = Survey(model, :pooled(own), coarse)
+    expect found[0].grid == alone.panels[0].grid and found[0].regions == alone.panels[0].regions
+    expect found[0].warnings == alone.panels[0].warnings
+    for at, entry in survey.entries {
+      if entry.class == class { expect entry.verdict == alone.entries[at].verdict }
+    }
   }
 }

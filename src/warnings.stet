@@ -1,5 +1,6 @@
 // Finds the reasons not to trust a set of references.
 import ./angles { Pair }
+import ./classes { Class }
 import ./density { Grid }
 import ./regions { Percent, Region, Share, whole_share }
 
@@ -7,19 +8,24 @@ import ./regions { Percent, Region, Share, whole_share }
 // counts the references that are outliers when each is judged by the others alone.
 pub type Warning = in_radians | holds_all(Share) | too_sparse(outliers: Size, total: Size)
 
-pub fn Warning.text(self) -> Text {
+pub fn Warning.text(self, class: Class? = none) -> Text {
+  heading = if class is some(named) { "Warning ({named.label})" } else { "Warning" }
+  "{heading}: {@problem()}"
+}
+
+fn Warning.problem(self) -> Text {
   match self {
     :in_radians => {
-      "Warning: every reference is within 6.3° of zero, so they may be in radians, not degrees"
+      "every reference is within 6.3° of zero, so they may be in radians, not degrees"
     }
     :holds_all(share) => {
-      "Warning: the {regions.share_text(share)} region holds every reference, so there are too "
+      "the {regions.share_text(share)} region holds every reference, so there are too "
         + "few of them, too little smoothing or too few bins to place its edge"
     }
     :too_sparse(outliers, total) => {
       percent =
         Percent.from_ratio(100 * outliers, total, :half_up) else panic("there are references")
-      "Warning: judged by the others alone, {percent.text()}% of the references "
+      "judged by the others alone, {percent.text()}% of the references "
         + "({outliers.with_commas()} of {total.with_commas()}) are outliers, so there are too few "
         + "of them or too little smoothing"
     }

@@ -1,4 +1,4 @@
-// Where the square plot sits in the picture, and its axes. Lengths are in pixels.
+// Where the square plot sits in its panel, and its axes. Lengths are in pixels.
 import markup
 import ./angles { Pair }
 
@@ -21,7 +21,7 @@ pub fn position_of(pair: Pair) -> Position {
 // A hundredth of a degree is 0.02 pixels, so two decimals place a mark exactly.
 pub fn pixels(length: F64) -> Text { length.to_fixed(2).without_trailing_zeros() }
 
-pub fn axes() -> Html {
+pub fn axes(id: Str) -> Html {
   var ticks = List<Html>()
   for degrees in -180..=180 by 60 {
     (x, y) = (x_of(F64(degrees)), y_of(F64(degrees)))
@@ -38,7 +38,7 @@ pub fn axes() -> Html {
   (middle_x, middle_y) = (x_of(0.0), y_of(0.0))
   """
     {ticks}<path class="rule" d="M{middle_x} {top}V{bottom}M{left} {middle_y}H{right}"/>
-    <rect id="frame" class="axis" x="{left}" y="{top}" width="{side}" height="{side}"/>
+    <rect id="{id}" class="axis" x="{left}" y="{top}" width="{side}" height="{side}"/>
     <text class="heading" x="{middle_x}" y="{bottom + 48.0}" text-anchor="middle">φ (phi)</text>
     <text class="heading" transform="translate({left - 54.0} {middle_y}) rotate(-90)" text-anchor="middle">ψ (psi)</text>
     """

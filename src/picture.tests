@@ -143,3 +143,17 @@ pub fn Picture.captions_for(self, attribute: Str, value: Str) -> List<Text> {
 
   captions
 }
+
+// Places in `picture` are measured from `corner`.
+pub data ClassPanel { heading: Text, corner: Spot, picture: Picture }
+
+// Reads each class's panel as if it were the only plot.
+pub fn panels_in(svg: Str) -> List<ClassPanel> {
+  pieces = svg.cut_text(`<g id="lists">`).0.split_text(`<g class="panel"`).map(piece => "<g{piece}")
+  pieces[1..].map(piece => {
+    [group, heading, ..] = tags_in(piece) else panic("a panel starts with its heading")
+    [x, y] = numbers_in(group.get("transform")) else panic("a panel is only moved")
+    picture = Picture(piece.replace("{heading.text}-", ""))
+    ClassPanel { heading: heading.text, corner: Spot { x, y }, picture }
+  })
+}

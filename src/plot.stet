@@ -12,7 +12,13 @@ import ./survey { Survey }
 
 const style: Html = embed "style.html"
 const usual_width = 1100.0
+const panels_across = 2
+const text_slack = 1.1  // Text may be bold, or wider than its estimate.
 const margin = 24.0
+const legend_left = frame.right + 28.0
+const summary_baseline = 66.0
+const heading_baseline = frame.top - 14.0
+const heading_gap = 44.0  // From the line above a panel's heading to its own baseline.
 
 // Glycine and proline have shapes of their own, since their angles are often unlike the others'.
 table Shape | caption: Str    | outline: Str {
@@ -81,10 +87,16 @@ fn mark(residue: Residue, pair: Pair, is_outlier: Bool) -> Html {
   symbol(shape_of(residue), frame.position_of(pair), is_outlier, tooltip)
 }
 
+// No two elements may share an id, so a class's panel puts its name first.
+fn part_id(panel: Panel, name: Str) -> Text {
+  if panel.class is some(class) { "{class.label}-{name}" } else { name }
+}
+
 // Outliers come last, so that no other mark hides them.
-fn marks(survey: Survey) -> Html {
+fn marks(survey: Survey, panel: Panel) -> Html {
   var inside = List<Html>(), outliers = List<Html>()
   for entry in survey.entries {
+    if not entry.belongs_to(panel) { continue }
     match entry.verdict {
       :inside(pair, _) => inside.push(mark(entry.residue, pair, is_outlier: false))
       :outlier(pair) => outliers.push(mark(entry.residue, pair, is_outlier: true))
@@ -92,7 +104,7 @@ fn marks(survey: Survey) -> Html {
     }
   }
 
-  "<g id='marks'>\n{inside}{outliers}</g>"
+  "<g id='{part_id(panel, "marks")}'>\n{inside}{outliers}</g>"
 }
 
 fn label(name: Str, mark_at: Position, placement: labels.Placement) -> Html {
@@ -106,41 +118,42 @@ fn label(name: Str, mark_at: Position, placement: labels.Placement) -> Html {
 }
 
 // Names each outlier beside its mark, where there's room. The list below the plot names them all.
-fn outlier_labels(survey: Survey) -> Html {
+fn outlier_labels(survey: Survey, panel: Panel) -> Html {
   var space = labels.Space(survey.entries.filter_map(entry => match entry.verdict {
-    :inside(pair, _) | :outlier(pair) => some(frame.position_of(pair))
-    :no_references(_, _) | :unusable(_) => none
+    :inside(pair, _) | :outlier(pair) if entry.belongs_to(panel) => some(frame.position_of(pair))
+    else => none
   }))
 
   var placed = List<Html>()
   for entry in survey.entries {
+    if not entry.belongs_to(panel) { continue }
     :outlier(pair) = entry.verdict else continue
     (name, at) = (entry.residue.label(), frame.position_of(pair))
     placement = space.place(at, sections.text_width(name)) else continue
     placed.push(label(name, at, placement))
   }
 
-  "<g id='labels'>\n{placed}</g>"
+  "<g id='{part_id(panel, "labels")}'>\n{placed}</g>"
 }
 
-fn region_note(survey: Survey, region: Region) -> Text {
+fn region_note(survey: Survey, panel: Panel, region: Region) -> Text {
   residues = survey.entries.count(entry => {
-    entry.verdict is :inside(pair, _) and region.holds(survey.panels[0].grid, pair)
+    entry.belongs_to(panel) and entry.verdict is :inside(pair, _) and region.holds(panel.grid, pair)
   })
 
   "{region.held.with_noun("reference", "references")}, {residues.with_noun("residue", "residues")}"
 }
 
-fn legend(survey: Survey) -> Section {
-  var key = Section(Position { x: frame.right + 28.0, y: frame.top - 8.0 })
+fn legend(survey: Survey, panel: Panel) -> Section {
+  var key = Section(Position { x: legend_left, y: frame.top - 8.0 })
   key.add_heading("Share of references")
-  for rank, region in survey.panels[0].regions {
-    fill = shade(rank, survey.panels[0].regions.size)
+  for rank, region in panel.regions {
+    fill = shade(rank, panel.regions.size)
     key.add_item(regions.share_text(region.share), at => {
       "<rect x='{at.x - 8.0}' y='{at.y - 7.0}' width='16' height='14' fill='{fill}'/>"
     })
 
-    key.add_note(region_note(survey, region))
+    key.add_note(region_note(survey, panel, region))
   }
 
   key.add_heading("Residues")
@@ -151,56 +164,106 @@ fn legend(survey: Survey) -> Section {
   key.add_item("Outlier (off the shading)", at => symbol(:circle, at, is_outlier: true))
 
   key.add_heading("Density")
-  key.add_note(survey.panels[0].reference_count.with_noun("reference", "references"))
-  key.add_note("{survey.panels[0].grid.bins} × {survey.panels[0].grid.bins} cells")
-  key.add_note("{survey.panels[0].smoothing}° smoothing")
+  key.add_note(panel.reference_count.with_noun("reference", "references"))
+  key.add_note("{panel.grid.bins} × {panel.grid.bins} cells")
+  key.add_note("{panel.smoothing}° smoothing")
   key.add_note("Opposite edges are joined")
   key
 }
 
-fn residue_lists(survey: Survey, top: F64) -> Section {
+// One panel or several, with the room that they need from the top left corner.
+data Drawing { parts: Html, width: F64, bottom: F64 }
+
+fn draw_panel(survey: Survey, panel: Panel) -> Drawing {
+  key = legend(survey, panel)
+  parts: Html = """
+    {shading(panel)}
+    {frame.axes(part_id(panel, "frame"))}
+    {outlier_labels(survey, panel)}
+    {marks(survey, panel)}
+    <g id="{part_id(panel, "legend")}">
+    {key.parts}</g>
+    """
+  width = max(usual_width, (legend_left + text_slack * key.widest).ceil())
+  Drawing { parts, width, bottom: max(frame.bottom + 72.0, key.bottom) }
+}
+
+// Puts the classes' panels two across, below the line at `top`.
+fn draw_classes(survey: Survey, top: F64) -> Drawing {
+  drawn = survey.panels.map(panel => draw_panel(survey, panel))
+  var column_width = 0.0, row_height = 0.0
+  for drawing in drawn {
+    column_width = max(column_width, drawing.width)
+    row_height = max(row_height, heading_gap + drawing.bottom - heading_baseline)
+  }
+
+  var placed = List<Html>()
+  for at, panel in survey.panels {
+    class = panel.class else panic("the survey is by class")
+    x = F64(at % panels_across) * column_width
+    y = top + F64(at / panels_across) * row_height + heading_gap - heading_baseline
+    placed.push("""
+      <g class="panel" transform="translate({x} {y})">
+      <text class="heading" x="{frame.left}" y="{heading_baseline}">{class.label}</text>
+      {drawn[at].parts}
+      </g>
+
+      """)
+  }
+
+  Drawing {
+    parts: Html.join(placed),
+    width: F64(min(drawn.size, panels_across)) * column_width,
+    bottom: top + F64(drawn.size.ceil_div(panels_across)) * row_height,
+  }
+}
+
+fn residue_lists(survey: Survey, above: Drawing) -> Section {
   var outliers = List<Text>(), omitted = List<Text>()
   for entry in survey.entries {
     match entry.verdict {
       :inside(_, _) => {}
-      :outlier(pair) => outliers.push(describe(entry.residue, pair))
+      :outlier(pair) => {
+        class_note = if entry.class is some(class) { " ({class.label})" } else { "" }
+        outliers.push(describe(entry.residue, pair) + class_note)
+      }
       :no_references(_, class) =>
         omitted.push("{entry.residue.label()}: {class.no_references_text()}")
       :unusable(reason) => omitted.push("{entry.residue.label()}: {reason.text()}")
     }
   }
 
-  var lists = Section(Position { x: frame.left, y: top })
+  var lists = Section(Position { x: frame.left, y: above.bottom })
   for line in survey.warning_lines() { lists.add_note(line) }
-  width = usual_width - frame.left - margin
+  width = above.width - frame.left - margin
   lists.add_list("Outliers", outliers, width)
   lists.add_list("Not plotted", omitted, width)
   lists
 }
 
-// The page grows to fit a long title or line. The title's font is 22 pixels and not 13, and a tenth
-// is added, since text may be bold or wider than its estimate.
-fn page_width(title: Str, lists: Section) -> F64 {
+// The page grows to fit a long title or line. The title's font is 22 pixels and not 13.
+fn page_width(title: Str, lists: Section, panels_width: F64) -> F64 {
   widest = max(sections.text_width(title) * 22.0 / 13.0, lists.widest)
-  max(usual_width, (frame.left + 1.1 * widest + margin).ceil())
+  max(panels_width, (frame.left + text_slack * widest + margin).ceil())
 }
 
 pub fn to_svg(survey: Survey, title: Str) -> Text {
-  key = legend(survey)
-  lists = residue_lists(survey, top: max(frame.bottom + 72.0, key.bottom))
-  (width, height) = (page_width(title, lists), lists.bottom + margin)
+  body = if survey.is_by_class {
+    draw_classes(survey, top: summary_baseline)
+  } else {
+    // The single plot has no neighbor to keep clear of.
+    Drawing { ..draw_panel(survey, survey.panels[0]), width: usual_width }
+  }
+
+  lists = residue_lists(survey, above: body)
+  (width, height) = (page_width(title, lists, body.width), lists.bottom + margin)
   picture: Html = """
     <svg xmlns="http://www.w3.org/2000/svg" width="{width}" height="{height}" viewBox="0 0 {width} {height}">
     <title>{title}</title>
     {style}<rect width="100%" height="100%" fill="#fff"/>
     <text class="title" x="{frame.left}" y="42">{title}</text>
-    <text class="note" x="{frame.left}" y="66">{survey.summary()}</text>
-    {shading(survey.panels[0])}
-    {frame.axes()}
-    {outlier_labels(survey)}
-    {marks(survey)}
-    <g id="legend">
-    {key.parts}</g>
+    <text class="note" x="{frame.left}" y="{summary_baseline}">{survey.summary()}</text>
+    {body.parts}
     <g id="lists">
     {lists.parts}</g>
     </svg>

@@ -1,8 +1,9 @@
 import ./backbone
+import ./classes { Class, Reference }
 import ./panels { Settings }
-import ./picture { Picture, Spot, numbers_in }
+import ./picture { Picture, Spot, numbers_in, panels_in }
 import ./regions { Share }
-import ./samples { Damage, chain_with, damaged_chain, helix }
+import ./samples { Amino, Damage, chain_with, damaged_chain, helix, peptide_with }
 
 type FewBins = Int where 1 <= it <= 24
 
@@ -243,5 +244,98 @@ test "each warning is whole on its own line, below the plot and the legend" {
 test "the page widens to fit a long note" (size: u8) {
   var lists = Section(Position { x: frame.left, y: 0.0 })
   lists.add_note("0".repeat(size))
-  expect 84.0 + 13.0 * Glyph.digit.plain * F64(size) < page_width("Title", lists)
+  expect 84.0 + 13.0 * Glyph.digit.plain * F64(size) < page_width("Title", lists, usual_width)
+}
+
+fn class_survey(model: [Residue], references: [Reference], shares: [Share] = [50, 90]) -> Survey {
+  Survey(model, :by_class(references), Settings { shares, bins: 6, smoothing: 30.0 })
+}
+
+fn one_for_each(chosen: [Class]) -> List<Reference> {
+  chosen.map(class => Reference { class, pair: helix })
+}
+
+test "each class with references has a panel, two across and in order" (
+  first: Class,
+  others: List<Class>,
+) {
+  chosen = [first] + others
+  seen = panels_in(to_svg(class_survey([], one_for_each(chosen)), "Title"))
+  order = "general glycine ile-val pre-proline trans-proline cis-proline"
+  expect seen.map(panel => panel.heading).join(" ")
+    == order.words().filter(name => chosen.any(class => class.label == name)).join(" ")
+  for at, panel in seen {
+    expect panel.corner == Spot { x: 1100.0 * F64(at % 2), y: 36.0 + 850.0 * F64(at / 2) }
+    expect panel.picture.ticks_across().size == 7 and panel.picture.ticks_up().size == 7
+    expect panel.picture.tags.count(tag => tag.text is "φ (phi)" | "ψ (psi)") == 2
+  }
+}
+
+test "each residue is drawn once in its class's panel, and is red just when it's off that shading" (
+  residues: List<(Amino, Pair)>,
+  omega: angles.Angle,
+  first: Reference,
+  others: List<Reference>,
+) {
+  result = class_survey(peptide_with(residues, omega), [first] + others)
+  svg = to_svg(result, "Title")
+  (page, seen) = (Picture(svg), panels_in(svg))
+  var outliers = List<Text>(), omitted = List<Text>()
+  for at, (_, pair) in residues {
+    name = result.entries[at + 1].residue.label()
+    class = result.entries[at + 1].class else panic("it has angles")
+    panel = seen.first_where(each_panel => each_panel.heading == class.label) else {
+      omitted.push("{name}: there are no {class.label} references")
+      continue
+    }
+
+    mark = panel.picture.marks().first_where(mark => mark.name == name) else panic("it has a mark")
+    expect mark.spot == panel.picture.spot_of(pair)
+    expect mark.is_red == (panel.picture.shade_at(mark.spot) is none)
+    if mark.is_red { outliers.push("{mark.tooltip} ({class.label})") }
+  }
+
+  expect seen.sum(panel => panel.picture.marks().size) + omitted.size == residues.size
+  expect page.list("Outliers") == outliers
+
+  // The chain's two ends are listed too.
+  listed = page.list("Not plotted")
+  expect listed[1..listed.size - 1] == omitted
+}
+
+test "each panel has its own counts, and labels its own outliers" {
+  strained = Pair { phi: 7000, psi: -10000 }
+  model =
+    peptide_with([(:ala, helix), (:ala, helix), (:gly, helix), (:gly, strained), (:val, strained)])
+  references = one_for_each([:general, :glycine, :glycine, :ile_val, :glycine])
+  seen = panels_in(to_svg(class_survey(model, references), "Title")).map(panel => panel.picture)
+  expect seen.map(panel => panel.group("legend")[3].text)
+    == ["1 reference, 2 residues", "3 references, 1 residue", "1 reference, 0 residues"]
+  expect seen.map(panel => panel.group("labels").map(tag => tag.text).join(""))
+    == ["", "A:GLY 5", "A:VAL 6"]
+}
+
+test "however large the legends are, each panel's text is clear of the others and on the page" {
+  (share_count, smoothing) = each((1, 8.0), (30, 8.0), (1, 1.2345678901234567e-6))
+  shares: List<Share> = List.filled_by(share_count, at => Share.units(10_000 - at))
+  references = one_for_each(Class.all[..each(1, 2, 5)])
+  settings = Settings { shares, bins: 2, smoothing }
+  svg = to_svg(Survey(samples.helix_of(3), :by_class(references), settings), "Title")
+  (page, seen) = (Picture(svg), panels_in(svg))
+  header = Picture(svg.cut_text(`<g class="panel"`).0).tags
+  for at, panel in seen {
+    for tag in panel.picture.tags {
+      if tag.name != "text" or tag.get("x") == "" { continue }
+      right = panel.corner.x + tag.number("x") + sections.text_width(tag.text)
+      y = panel.corner.y + tag.number("y")
+      expect right < page.tags[0].number("width")
+      expect header[header.size - 1].number("y") + 15.0
+        < y
+        < page.group("lists")[0].number("y") - 15.0
+      for later in seen[at + 1..] {
+        expect right < later.corner.x
+          or y < later.corner.y + later.picture.tags[1].number("y") - 15.0
+      }
+    }
+  }
 }

@@ -19,7 +19,9 @@ pub type Verdict =
 // `class` and `omega` are none if the references are pooled, or the residue is unusable.
 pub data Entry { residue: Residue, verdict: Verdict, class: Class? = none, omega: Angle? = none }
 
-// `entries` are in the model's order. Each belongs to the panel that has its `class`.
+pub fn Entry.belongs_to(self, panel: Panel) -> Bool { @class == panel.class }
+
+// `entries` are in the model's order.
 pub type Survey {
   pub readonly is_by_class: Bool,
   pub readonly panels: List<Panel>,

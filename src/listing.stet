@@ -19,13 +19,20 @@ fn verdict_cells(verdict: Verdict) -> List<Text> {
 
 pub fn to_csv(survey: Survey) -> Text {
   var out = csv.Writer.for_programs(',', line_ending: :lf)
-  out.write_row(["chain", "number", "name", "phi", "psi", "status", "region", "reason"])
+  var header: List<Text> = ["chain", "number", "name", "phi", "psi", "status", "region", "reason"]
+  if survey.is_by_class { header += ["class", "omega"] }
+  out.write_row(header)
   for entry in survey.entries {
     for cell in [entry.residue.chain, entry.residue.number, entry.residue.name] {
       out.write_cell(cell)
     }
 
     for cell in verdict_cells(entry.verdict) { out.write_cell(cell) }
+    if survey.is_by_class {
+      out.write_cell(entry.class?.label else "")
+      out.write_cell(entry.omega.map(angles.text) else "")
+    }
+
     out.end_row()
   }
 

@@ -4,7 +4,7 @@ import io
 import system
 import ./density { Bins, Smoothing }
 import ./listing
-import ./panels { Settings }
+import ./panels { References, Settings }
 import ./plot
 import ./regions { Percent, Share }
 import ./survey { Survey }
@@ -40,9 +40,10 @@ data Options {
   // a table with the columns chain, number, name, n_x, n_y, n_z, ca_x, ca_y, ca_z, c_x, c_y, c_z
   model: cli.File,
   references: cli.File,  // a table with the columns phi and psi, in degrees
-  out: cli.File?,        // save the result here, and don't print it
-  csv: Bool,             // make a table of the residues in place of the SVG picture
-  title: Text?,          // the picture's heading
+  out: cli.File?,  // save the result here, and don't print it
+  csv: Bool,  // make a table of the residues in place of the SVG picture
+  classes: Bool,  // judge each class of residue by its own references, named in a class column
+  title: Text?,  // the picture's heading
   // the percentages of the references to shade; a residue outside the largest is an outlier
   shares: Shares = Shares { list: [50, 90, 98, 99.8] },
   smoothing: Smoothing = 8.0,  // the standard deviation of the smoothing, in degrees
@@ -108,11 +109,17 @@ fn run(options: Options) {
     io.read_text(options.references.path(), _) returned text
   }
 
+  claim before tables.read_class_references(text) {
+    io.read_text(options.references.path(), _) returned text
+  }
+
   // The survey gets the tables as they were read, and the settings that were asked for.
   claim before Survey.new(residues, given, chosen) {
     (any tables.read_model(_) returned found { identical(found, residues) })
-      and given is :pooled(pairs)
-      and tables.read_references(_) returned pairs
+      and match given {
+        :pooled(pairs) => not options.classes and tables.read_references(_) returned pairs
+        :by_class(rows) => options.classes and tables.read_class_references(_) returned rows
+      }
       and chosen.shares == options.shares.list
       and chosen.bins == options.bins
       and identical(chosen.smoothing, options.smoothing)
@@ -134,8 +141,14 @@ fn run(options: Options) {
   claim if fails :bad_file(_) { io.read_text failed or io.is_same_file returned true }
 
   model = read_table(options.model.path(), options.model.text(), tables.read_model)
-  references =
-    read_table(options.references.path(), options.references.text(), tables.read_references)
+  references = read_table(options.references.path(), options.references.text(), text => {
+    if options.classes {
+      References.by_class(tables.read_class_references(text))
+    } else {
+      References.pooled(tables.read_references(text))
+    }
+  })
+
   if options.out is some(out) {
     refuse_to_overwrite(out.path(), "--out", options.model.path())
     refuse_to_overwrite(out.path(), "--out", options.references.path())
@@ -150,7 +163,7 @@ fn run(options: Options) {
     smoothing: options.smoothing,
   }
 
-  result = Survey(model, :pooled(references), settings)
+  result = Survey(model, references, settings)
   title = options.title else "Ramachandran plot"
   output = if options.csv { listing.to_csv(result) } else { plot.to_svg(result, title) }
   io.save_or_print(options.out?.path(), add => add(output)) catch e {

@@ -9,6 +9,7 @@ import ./plot
 import ./regions { Percent, Share }
 import ./survey { Survey }
 import ./tables
+import ./totals
 
 const standard_output: Path = "/dev/stdout"
 
@@ -171,7 +172,7 @@ fn run(options: Options) {
   }
 
   io.print_error(result.summary())
-  for line in result.warning_lines() { io.print_error(line) }
+  for line in totals.lines(result) + result.warning_lines() { io.print_error(line) }
 }
 
 // Prints the message on standard error, with any control characters escaped, and returns the code.

@@ -357,6 +357,7 @@ test "each of the six classes is judged by its own references" with scenarios {
   with_tool(() => {
     result = run_by_class(model, six_classes, coarse)
     expect result.stdout == listed
+    expect result.stderr.contains("\nWithin 90%: 72.73% of the plotted residues (8 of 11)\n")
   })
 }
 
@@ -394,6 +395,7 @@ test "a residue takes the first class that fits, in any letter case" with scenar
   with_tool(() => {
     result = run_by_class(model, respelled, coarse)
     expect result.stdout == listed
+    expect result.stderr.contains("\nOutliers: 0.00% of the plotted residues (0 of 9)\n")
   })
 }
 
@@ -428,6 +430,7 @@ test "a proline is trans from 90 degrees on, and without omega" with scenarios {
   with_tool(() => {
     result = run_by_class(model, six_classes, coarse)
     expect result.stdout == listed
+    expect result.stderr.contains("\nOutliers: 33.33% of the plotted residues (2 of 6)\n")
   })
 }
 
@@ -465,6 +468,7 @@ test "a residue whose class has no references keeps its angles" with scenarios {
   with_tool(() => {
     result = run_by_class(model, two_classes, "--shares 50,90")
     expect result.stdout == listed
+    expect result.stderr.contains("\nWithin 90%: 50.00% of the plotted residues (2 of 4)\n")
   })
 }
 
@@ -482,9 +486,14 @@ test "earlier results serve as references for their classes" with scenarios {
   with_tool(() => {
     result = run_by_class(with_glycines, earlier_results, "--shares 80 --smoothing 0 --bins 4")
     expect result.stdout == listed
-    expect result.stderr.ends_with(
-      "\nWarning (glycine): the 80% region holds every reference, so there are too few of them, too little smoothing or too few bins to place its edge\n"
-    )
+    expect result.stderr == """
+      6 residues: 4 plotted, including 2 outliers, and 2 not plotted
+      Within 80%: 50.00% of the plotted residues (2 of 4)
+      Outliers: 50.00% of the plotted residues (2 of 4)
+      Warning (general): judged by the others alone, 100.00% of the references (5 of 5) are outliers, so there are too few of them or too little smoothing
+      Warning (glycine): the 80% region holds every reference, so there are too few of them, too little smoothing or too few bins to place its edge
+
+      """
   })
 }
 

@@ -9,6 +9,7 @@ import ./panels { Panel }
 import ./regions { Region }
 import ./sections { Section }
 import ./survey { Survey }
+import ./totals
 
 const style: Html = embed "style.html"
 const usual_width = 1100.0
@@ -248,8 +249,10 @@ fn page_width(title: Str, lists: Section, panels_width: F64) -> F64 {
 }
 
 pub fn to_svg(survey: Survey, title: Str) -> Text {
+  var header = Section(Position { x: frame.left, y: summary_baseline })
+  for line in totals.lines(survey) { header.add_note(line) }
   body = if survey.is_by_class {
-    draw_classes(survey, top: summary_baseline)
+    draw_classes(survey, top: header.bottom)
   } else {
     // The single plot has no neighbor to keep clear of.
     Drawing { ..draw_panel(survey, survey.panels[0]), width: usual_width }
@@ -263,7 +266,7 @@ pub fn to_svg(survey: Survey, title: Str) -> Text {
     {style}<rect width="100%" height="100%" fill="#fff"/>
     <text class="title" x="{frame.left}" y="42">{title}</text>
     <text class="note" x="{frame.left}" y="{summary_baseline}">{survey.summary()}</text>
-    {body.parts}
+    {header.parts}{body.parts}
     <g id="lists">
     {lists.parts}</g>
     </svg>

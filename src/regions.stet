@@ -9,6 +9,12 @@ pub const whole_share = 10_000  // 100%, in a Percent's units
 
 pub fn share_text(share: Share) -> Text { "{share.text().without_trailing_zeros()}%" }
 
+// Such as "1.40% of the references (14 of 1,000)".
+pub fn portion_text(count: Size, total: Size, things: Str) -> Text {
+  percent = Percent.from_ratio(100 * count, total, :half_up) else panic("the total isn't 0")
+  "{percent.text()}% of the {things} ({count.with_commas()} of {total.with_commas()})"
+}
+
 // The cells whose density is `level` or more. `held` counts the references in them, which may be
 // more than the share, since cells that tie are all kept.
 pub data Region { share: Share, level: Int, held: Size }

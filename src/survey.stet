@@ -162,9 +162,15 @@ pub proof fn judged_as_shaded(grid: Grid, region: Region, pair: Pair) {
   claim region.holds(grid, pair) == regions.covers(region.runs(grid, row), column)
 }
 
+pub fn Survey.plotted_count(self) -> Size {
+  @entries.count(entry => entry.verdict is :inside(_, _) | :outlier(_))
+}
+
+pub fn Survey.outlier_count(self) -> Size { @entries.count(entry => entry.verdict is :outlier(_)) }
+
 pub fn Survey.summary(self) -> Text {
-  plotted = @entries.count(entry => entry.verdict is :inside(_, _) | :outlier(_))
-  outliers = @entries.count(entry => entry.verdict is :outlier(_)).with_noun("outlier", "outliers")
+  plotted = @plotted_count()
+  outliers = @outlier_count().with_noun("outlier", "outliers")
   residues = @entries.size.with_noun("residue", "residues")
   "{residues}: {plotted.with_commas()} plotted, including {outliers}, and "
     + "{(@entries.size - plotted).with_commas()} not plotted"

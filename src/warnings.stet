@@ -23,11 +23,8 @@ fn Warning.problem(self) -> Text {
         + "few of them, too little smoothing or too few bins to place its edge"
     }
     :too_sparse(outliers, total) => {
-      percent =
-        Percent.from_ratio(100 * outliers, total, :half_up) else panic("there are references")
-      "judged by the others alone, {percent.text()}% of the references "
-        + "({outliers.with_commas()} of {total.with_commas()}) are outliers, so there are too few "
-        + "of them or too little smoothing"
+      "judged by the others alone, {regions.portion_text(outliers, total, "references")} are "
+        + "outliers, so there are too few of them or too little smoothing"
     }
   }
 }

@@ -15,13 +15,14 @@ The examples are made up, by examples/generate.py. Don't judge a real model by t
 |-|-|-|
 | `-o FILE` | Saves the result | It's printed |
 | `--csv` | Makes a table of each residue's angles and verdict, in place of the picture | |
+| `--classes` | Judges each class of residue by its own references, in its own panel | |
 | `--title TEXT` | Sets the picture's heading | Ramachandran plot |
 | `--shares LIST` | The percentages of the references to shade | 50,90,98,99.8 |
 | `--smoothing DEGREES` | The standard deviation of the Gaussian, from 0 to 180 | 8 |
 | `--bins N` | The number of cells along each side, from 1 to 1440 | 360 |
 
-A summary goes to standard error, and then any warnings. The exit code is 0 even if there are
-outliers or warnings, 1 for a mistake in a table, 2 for a wrong option, an unreadable file or an
+A summary goes to standard error, and then any totals and warnings. The exit code is 0 even if there
+are outliers or warnings, 1 for a mistake in a table, 2 for a wrong option, an unreadable file or an
 output that's one of the inputs, and 3 if the result couldn't be written.
 
 ## The tables
@@ -44,13 +45,56 @@ after them, so a missing CA doesn't cost its neighbors their angles.
 **The references** are in degrees, from -180 to 180 or from 0 to below 360. The default options need
 about ten thousand or more. With fewer, or with less smoothing, more ordinary residues are called
 outliers than the largest share suggests, and with only a handful the regions shrink to specks.
+A row whose phi and psi are both empty is skipped, so the results of `--csv` can be references.
 
     phi,psi
     -63.1,-42.5
     -120.4,138.0
 
+## Classes
+With `--classes`, each class of residue has its own references, grid, regions, warnings and panel.
+This example has all six. Its 1,500 references for each are too few for the default 99.8%.
+
+    tmp/main examples/classes/model.csv examples/classes/references.csv --classes \
+      --shares 50,90,98,99.5 -o tmp/classes.svg
+
+    177 residues: 170 plotted, including 6 outliers, and 7 not plotted
+    Within 50%: 44.71% of the plotted residues (76 of 170)
+    Within 90%: 82.35% of the plotted residues (140 of 170)
+    Within 98%: 95.29% of the plotted residues (162 of 170)
+    Within 99.5%: 96.47% of the plotted residues (164 of 170)
+    Outliers: 3.53% of the plotted residues (6 of 170)
+
+In those totals, each residue counts by its own class's regions, and a share includes the smaller
+ones. A residue with phi and psi takes the first class that fits, with names in any letter case:
+
+| Class | Residues |
+|-|-|
+| `glycine` | GLY or G |
+| `cis-proline` | PRO or P, with omega above -90° and below 90° |
+| `trans-proline` | Any other proline |
+| `pre-proline` | Those whose next row is a proline |
+| `ile-val` | ILE, I, VAL or V |
+| `general` | The rest |
+
+Omega is the twist of the previous CA, the previous C, and the residue's N and CA. There's none if
+that previous CA is missing or isn't 1 to 2 Å from its C, or if three of the atoms are in a line.
+
+The references need a `class` column with those names, in any letter case. A residue whose class has
+no references isn't plotted. The CSV gains the columns `class` and `omega`.
+
+**To make references from models that you trust,** join their results under one header. A residue
+that only lacks references keeps its angles and its class, so one made-up reference is enough to
+start. Ignore these runs' verdicts and warnings. Every row with angles counts, whatever its status.
+
+    printf 'phi,psi,class\n-63,-42,general\n' > tmp/seed.csv
+    for model in trusted/*.csv; do
+      tmp/main "$model" tmp/seed.csv --classes --csv
+    done | awk 'NR == 1 || !/^chain,number,/' > tmp/references.csv
+
 ## Warnings
-Each is on standard error and in the picture, and none changes an angle, a region or a verdict.
+Each is on standard error and in the picture, and none changes an angle, a region or a verdict. With
+`--classes`, each is about one class's references, and begins like `Warning (glycine):`.
 - **The references may be in radians,** if every angle is within 6.3° of zero. Nothing is converted.
 - **A region for a share below 100% holds every reference,** so there are too few of them, too
   little smoothing or too few bins to place its edge.
@@ -63,7 +107,11 @@ Each is on standard error and in the picture, and none changes an angle, a regio
 - Shades may repeat when there are very many shares, from 83 on.
 - The shell's `>` empties a file before the command starts, so it can still empty an input. Save
   with `-o`, which refuses one.
-- Glycine and proline are judged by the same grid as the rest, so glycines are often named.
+- Without `--classes`, one grid judges every residue, so sound glycines are often named, and a
+  proline can pass at angles that its ring can't reach.
+- A proline without omega is taken to be trans, though it may be cis. Its `omega` is empty in the CSV.
+- A bond of exactly 1 or 2 Å may fall on either side of the limit, since lengths are worked out in
+  binary. Atoms at x = 2.009 and 4.009 are a break, shown as 2.01 Å.
 
 ## What's proved, and what's tested
 These are proved, for any residues and references once they've been read, and any settings:

@@ -56,5 +56,22 @@ expect_exit 3 "$PROGRAM" model refs -o "$(printf '%0300d' 0)"
 expect_exit 2 "$PROGRAM" missing refs
 expect_text err 'no such file or folder'
 
+# README.md's example has every class, and enough references for its shares.
+example=$(dirname "$0")/../examples/classes
+expect_exit 0 "$PROGRAM" "$example/model.csv" "$example/references.csv" --classes --csv \
+  --shares 50,90,98,99.5
+for class in general glycine ile-val pre-proline trans-proline cis-proline; do
+  expect_text out "%,,$class,"
+done
+[ "$(tail -n 1 err)" = 'Outliers: 3.53% of the plotted residues (6 of 170)' ]
+
+# Its recipe makes references that hold every residue of the models that they came from.
+printf 'phi,psi,class\n-63,-42,general\n' > seed
+for trusted in "$example/../model.csv" "$example/model.csv"; do
+  "$PROGRAM" "$trusted" seed --classes --csv
+done | awk 'NR == 1 || !/^chain,number,/' > made
+expect_exit 0 "$PROGRAM" "$example/model.csv" made --classes --shares 100
+expect_text err 'Within 100%: 100.00% of the plotted residues (170 of 170)'
+
 expect_exit 0 "$PROGRAM" --help
 expect_text out usage

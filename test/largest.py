@@ -5,39 +5,45 @@ import re
 import subprocess
 from pathlib import Path
 
-CHAIN_COPIES, REFERENCE_COPIES = 5650, 1001  # Just over a million residues and ten million pairs.
+CHAIN_COPIES = 5650  # Just over a million residues.
 examples = Path(__file__).resolve().parent.parent / "examples"
 
 
-def counts(model, references):
-    """Returns the numbers of residues, and then of references, in the summary and the legend."""
+def counts(model, references, options, panels):
+    """Returns the numbers of residues, and then of references, in the summary and the legends."""
     command = [os.environ["PROGRAM"], model, references, "--shares", "50,90", "-o", "plot.svg"]
-    subprocess.run(command, check=True)
+    subprocess.run(command + options, check=True)
     svg = Path("plot.svg").read_bytes()
     summary = re.search(rb">([\d,]+ residues: .*?)<", svg)[1]
-    legend = svg[svg.index(b'<g id="legend">'):svg.index(b'<g id="lists">')]
+    legend = b"".join(re.findall(rb'legend">.*?</g>', svg, re.DOTALL))
     found = [
-        re.findall(rb"\d[\d,]*", summary) + re.findall(rb"(\d[\d,]*) residues", legend),
+        re.findall(rb"\d[\d,]*", summary) + re.findall(rb"(\d[\d,]*) residue", legend),
         re.findall(rb"(\d[\d,]*) references", legend),
     ]
     residues, pairs = [[int(number.replace(b",", b"")) for number in each] for each in found]
-    assert len(residues) == 6 and len(pairs) == 3
+    assert len(residues) == 4 + 2 * panels and len(pairs) == 3 * panels
     assert svg.count(b"</title></path>") == residues[1]
     return residues, pairs
 
 
-header, *rows = (examples / "model.csv").read_text().splitlines(keepends=True)
-with open("model.csv", "w") as out:
-    out.write(header)
-    for copy in range(CHAIN_COPIES):
-        out.writelines(f"{copy}{row}" for row in rows)  # Each copy has chains of its own.
+def check(folder, reference_copies, options, panels):
+    header, *rows = (folder / "model.csv").read_text().splitlines(keepends=True)
+    with open("model.csv", "w") as out:
+        out.write(header)
+        for copy in range(CHAIN_COPIES):
+            out.writelines(f"{copy}{row}" for row in rows)  # Each copy has chains of its own.
 
-header, pairs = (examples / "references.csv").read_text().split("\n", 1)
-Path("references.csv").write_text(header + "\n" + pairs * REFERENCE_COPIES)
+    header, pairs = (folder / "references.csv").read_text().split("\n", 1)
+    Path("references.csv").write_text(header + "\n" + pairs * reference_copies)
 
-residues, references = counts(examples / "model.csv", examples / "references.csv")
-assert residues[0] == len(rows) and references[-1] == pairs.count("\n")
-assert counts("model.csv", "references.csv") == (
-    [count * CHAIN_COPIES for count in residues],
-    [count * REFERENCE_COPIES for count in references],
-)
+    residues, references = counts(folder / "model.csv", folder / "references.csv", options, panels)
+    assert residues[0] == len(rows) and sum(references[2::3]) == pairs.count("\n")
+    assert counts("model.csv", "references.csv", options, panels) == (
+        [count * CHAIN_COPIES for count in residues],
+        [count * reference_copies for count in references],
+    )
+
+
+# Each has just over ten million pairs.
+check(examples, 1001, [], panels=1)
+check(examples / "classes", 1112, ["--classes"], panels=6)

@@ -59,11 +59,11 @@ fn each_row(text: Str, required: [Text], optional: [Text], handle: fn(Row) fails
   header_line
 }
 
-fn cell(row: Row, column: Str) -> Text {
+fn cell(row: Row, column: Str) -> Str {
   (row.get(column) else panic("the header was checked for this column")).trim()
 }
 
-fn filled_cell(row: Row, column: Str) -> Text {
+fn filled_cell(row: Row, column: Str) -> Str {
   text = cell(row, column)
   if text.is_empty() {
     fail BadTable { line: row.line, problem: "{column} is empty" }

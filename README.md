@@ -114,7 +114,8 @@ Each is on standard error and in the picture, and none changes an angle, a regio
   binary. Atoms at x = 2.009 and 4.009 are a break, shown as 2.01 Å.
 
 ## What's proved, and what's tested
-These are proved, for any residues and references once they've been read, and any settings:
+These are proved, for any residues and references once they've been read, and any settings. With
+`--classes`, the grid, the regions, the warnings and the references below are each class's own.
 - Every residue gets one verdict, and it's never given angles beside a break.
 - A residue that's given angles gets the twists about its own N-CA and CA-C bonds. The formula for a
   twist is only tested.
@@ -132,8 +133,15 @@ These are proved, for any residues and references once they've been read, and an
 - Each warning is found just when its rule says so, with the right share or counts, and the one of
   radians comes first. Taking a reference's weight off its cell leaves exactly the density that all
   the others give it. The claims above hold with or without a warning.
-- The residues are judged with the shares, smoothing and bins that the options hold, against all the
-  references that were read. Each table's reader is given the whole of its own file.
+- Omega is never computed across a break, and is the twist of the right four atoms.
+- With `--classes`, each residue with angles gets the first class that fits, by its omega and the
+  next row. Which names mean glycine, proline, isoleucine and valine is only tested.
+- A class with references has one grid, made from all of them and no others, and a residue is left
+  out for lack of references just when it has angles and its class has none. Changing the other
+  classes' references changes neither a class's regions nor its residues' verdicts.
+- The residues are judged with the shares, smoothing and bins that the options hold, and by class
+  just when the options say so. Each table's reader is given the whole of its own file, and all the
+  references that were read are used.
 - The command writes no file but its result, and saves that only after the system has said that it's
   neither input. The same goes for printing, whenever the system says that standard output is a
   file, as with `>>`. That doesn't cover another program moving files meanwhile, or the shell's `>`,
@@ -147,11 +155,15 @@ as text is only tested:
   once at its angles or listed with its reason, each outlier is named, each place has the color of
   the smallest share that holds it, and a mark is red just when it's off the shading. test/large.py
   checks the marks and the lists for 50,000 residues.
+- That the panels are in order and clear of each other, and each residue is drawn in its own.
+  test/classes.py compares each panel with a plot of that class's references alone.
+- The totals' counts, words and rounding.
 - The warnings' words and rounded percentage, and that standard error and the picture both give each
   one whole.
 - That a refused bond is never shown with a length from 1.00 to 2.00 Å.
 - The CSV, which has to agree with the picture, and the placing of the labels.
-- The styles and the layout, against one saved picture in src/golden/. No test runs a browser.
+- The styles and the layout, against one saved picture without classes, in src/golden/. No test runs
+  a browser.
 
 The two formulas that the proofs take as given are tested like this:
 - The twists' values and signs, on chains built to known angles, on a piece of crambin, and by
@@ -161,4 +173,5 @@ The two formulas that the proofs take as given are tested like this:
   finest grid.
 
 Indexes and overflow are checked at run time where they aren't proved. A million residues and ten
-million references take 4 to 8 seconds and 1 GB, or 10 to 18 seconds on the finest grid.
+million references take 4 to 8 seconds and 1 GB, or 10 to 18 seconds on the finest grid. Six classes
+take about as long with the default grid, and about 40 seconds with the finest.

@@ -194,8 +194,25 @@ pub fn measure(model: [Residue], at: Size) -> Measurement {
   :measured(Pair { phi, psi })
 }
 
+// Whether the chain runs unbroken from one residue's CA to the next one's.
+spec fn is_unbroken_between(previous: Residue, residue: Residue) -> Bool {
+  are_bonded(previous.atoms.ca, previous.atoms.c)
+    and are_linked(previous, residue)
+    and are_bonded(residue.atoms.n, residue.atoms.ca)
+}
+
 // Returns the twist about the bond that joins two residues, which is the later one's omega.
 pub fn omega_between(previous: Residue, residue: Residue) -> Angle? {
+  // It's never computed across a break.
+  claim result is none or is_unbroken_between(previous, residue)
+
+  // Anywhere else, it's the twist of these four atoms.
+  claim if is_unbroken_between(previous, residue) {
+    previous.atoms is Atoms { ca: some(first), c: some(second), .. }
+      and residue.atoms is Atoms { n: some(third), ca: some(fourth), .. }
+      and result == angles.dihedral(first, second, third, fourth)
+  }
+
   if previous.chain != residue.chain { return none }
   (previous_ca, previous_c) = (try previous.atoms.ca, try previous.atoms.c)
   (n, ca) = (try residue.atoms.n, try residue.atoms.ca)

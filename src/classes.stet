@@ -39,6 +39,17 @@ table first_that_fits(kind: Kind, is_cis: Bool, next: Kind) -> Class {
 }
 
 pub fn classify(residue: Residue, omega: Angle?, next: Residue) -> Class {
+  // Nothing can put a glycine or a proline in another's class, or another in theirs.
+  claim (result is :glycine) == (kind_of(residue) is :glycine)
+  claim (result is :cis_proline | :trans_proline) == (kind_of(residue) is :proline)
+  claim (result is :cis_proline)
+    == (kind_of(residue) is :proline and omega is some(angle) and -9000 < angle < 9000)
+
+  // For the rest, a proline that follows comes first.
+  claim (result is :pre_proline)
+    == (kind_of(residue) is :ile_val | :other and kind_of(next) is :proline)
+  claim (result is :ile_val) == (kind_of(residue) is :ile_val and kind_of(next) is not :proline)
+
   is_cis = omega is some(twist) and twist.abs() < 90 * per_degree
   first_that_fits(kind_of(residue), is_cis, kind_of(next))
 }

@@ -19,6 +19,15 @@ pub fn References.size(self) -> Size {
 
 // The pairs that judge a class. Pooled references judge the residues that are given none.
 pub fn References.pairs_for(self, class: Class?) -> List<Pair> {
+  claim if self is :pooled(pairs) and class is none { result == pairs }
+
+  // None of the class's references is lost, and no other class's is let in.
+  claim if self is :by_class(rows) {
+    every pair: Pair {
+      result.count(own => own == pair) == rows.count(row => row.class == class and row.pair == pair)
+    }
+  }
+
   match self {
     :pooled(pairs) => if class is none { pairs } else { [] }
     :by_class(rows) => rows.filter(row => row.class == class).map(row => row.pair)
@@ -34,6 +43,7 @@ pub type Panel {
   pub readonly regions: List<Region>,
   pub readonly warnings: List<Warning>,
 }
+  claim is_in_order(@regions)
 
 pub spec fn is_right_size(region: Region, grid: Grid, references: [Pair]) -> Bool {
   references.count(pair => grid.density_at(pair) > region.level) * 10_000
@@ -58,6 +68,7 @@ fn regions_for(chosen: [Share], grid: Grid, references: [Pair]) -> List<Region> 
 
 pub fn Panel.new(references: [Pair], settings: Settings, class: Class? = none) -> Panel {
   require references.size > 0
+  claim result.class == class
 
   // The grid is made from all of these references with these settings, which the legend reports.
   claim result.grid == Grid(references, settings.bins, settings.smoothing)
@@ -67,7 +78,6 @@ pub fn Panel.new(references: [Pair], settings: Settings, class: Class? = none) -
   // Each chosen share has one region, and there are no others.
   claim every share in settings.shares { result.regions.any(region => region.share == share) }
   claim every region in result.regions { settings.shares.has(region.share) }
-  claim is_in_order(result.regions)
 
   // Each region counts the references that it holds, and they're at least its share.
   claim every region in result.regions {
@@ -110,12 +120,27 @@ pub fn Panel.new(references: [Pair], settings: Settings, class: Class? = none) -
 // A class with no references has no panel.
 pub fn References.to_panels(self, settings: Settings) -> List<Panel> {
   require @size() > 0
-
-  match self {
-    :pooled(pairs) => [Panel(pairs, settings)]
-    :by_class(_) => Class.all.filter_map(class => {
-      pairs = @pairs_for(class)
-      if pairs.is_empty() { none } else { some(Panel(pairs, settings, class)) }
-    })
+  claim every class: Class? {
+    result.count(panel => panel.class == class) == min(@pairs_for(class).size, 1)
   }
+
+  claim every panel in result {
+    @pairs_for(panel.class).size > 0
+      and identical(panel, Panel(@pairs_for(panel.class), settings, panel.class))
+  }
+
+  if self is :pooled(pairs) { return [Panel(pairs, settings)] }
+
+  var made = List<Panel>()
+  for at, class in Class.all {
+    invariant every sought: Class? {
+      made.count(panel => panel.class == sought)
+        == if sought is some(done) and Int(done) < at { min(@pairs_for(sought).size, 1) } else { 0 }
+    }
+
+    own = @pairs_for(class)
+    if not own.is_empty() { made.push(Panel(own, settings, class)) }
+  }
+
+  made
 }

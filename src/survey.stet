@@ -121,9 +121,41 @@ pub fn Survey.new(model: [Residue], references: References, settings: Settings) 
     }
   }
 
-  // Each panel is made from all of its own references, and from no others.
+  // The references have no say in whether it has angles.
+  claim every at, entry in result.entries {
+    (entry.verdict is :unusable(_)) == (backbone.measure(model, at) is :unusable(_))
+  }
+
+  // A residue has a class just when it has angles and the references are by class. Its class and
+  // omega come from its own row and the ones beside it.
+  claim result.is_by_class == (references is :by_class(_))
+  claim every at, entry in result.entries {
+    if result.is_by_class and entry.verdict is not :unusable(_) {
+      0 < at < model.size - 1
+        and entry.omega == backbone.omega_between(model[at - 1], model[at])
+        and entry.class == classes.classify(model[at], entry.omega, model[at + 1])
+    } else {
+      entry.class is none and entry.omega is none
+    }
+  }
+
+  // A class with references has one panel, which is made from all of them and from no others.
+  claim every class: Class? {
+    result.panels.count(panel => panel.class == class) == min(references.pairs_for(class).size, 1)
+  }
+
   claim every panel in result.panels {
-    identical(panel, Panel(references.pairs_for(panel.class), settings, panel.class))
+    references.pairs_for(panel.class).size > 0
+      and identical(panel, Panel(references.pairs_for(panel.class), settings, panel.class))
+  }
+
+  // A plotted residue has a panel, and one that's said to lack references really does.
+  claim every entry in result.entries {
+    match entry.verdict {
+      :inside(_, _) | :outlier(_) => result.panels.any(panel => panel.class == entry.class)
+      :no_references(_, class) => entry.class == class and references.pairs_for(class).is_empty()
+      :unusable(_) => true
+    }
   }
 
   // An outlier is in none of its panel's regions, and any other plotted residue names the smallest
@@ -152,7 +184,70 @@ pub fn Survey.new(model: [Residue], references: References, settings: Settings) 
   all_panels = references.to_panels(settings)
   is_by_class = references is :by_class(_)
   entries = List.filled_by(model.size, at => entry_at(model, at, all_panels, is_by_class))
+  prove every entry in entries {
+    every panel in all_panels {
+      if panel.class == entry.class {
+        is_flagged_rightly(
+          entry.verdict,
+          settings.shares,
+          panel.grid,
+          references.pairs_for(panel.class),
+        )
+      }
+    }
+  } by {
+    fair_is_flagged_rightly(
+      entry.verdict,
+      settings.shares,
+      panel.grid,
+      panel.regions,
+      references.pairs_for(panel.class),
+    )
+  }
+
   Survey { is_by_class, panels: all_panels, entries }
+}
+
+// Changing the other classes' references changes neither a class's panel nor its verdicts.
+pub proof fn other_classes_are_ignored(
+  model: [Residue],
+  references: References,
+  changed: References,
+  settings: Settings,
+  class: Class,
+) {
+  require references is :by_class(rows)
+    and changed is :by_class(changed_rows)
+    and rows.filter(row => row.class == class) == changed_rows.filter(row => row.class == class)
+  require references.size() > 0, changed.size() > 0
+  claim if Survey(model, references, settings) returns before
+      and Survey(model, changed, settings) returns after {
+    every panel in before.panels {
+      if panel.class == class { after.panels.any(other => identical(other, panel)) }
+    }
+  }
+
+  claim if Survey(model, references, settings) returns before
+      and Survey(model, changed, settings) returns after {
+    every at, entry in before.entries {
+      if entry.class == class { identical(after.entries[at], entry) }
+    }
+  }
+
+  prove references.pairs_for(class) == changed.pairs_for(class)
+
+  if Survey(model, references, settings) returns before
+      and Survey(model, changed, settings) returns after {
+    prove every panel in before.panels {
+      every other in after.panels {
+        if panel.class == class and other.class == class { identical(other, panel) }
+      }
+    }
+
+    prove before.panels.count(panel => panel.class == class)
+      == after.panels.count(panel => panel.class == class)
+    prove every at, entry in before.entries { after.entries[at].class == entry.class }
+  }
 }
 
 // A region holds a pair exactly when one of the runs that are shaded for it covers the pair's cell.

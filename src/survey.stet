@@ -182,6 +182,13 @@ pub fn Survey.new(model: [Residue], references: References, settings: Settings) 
   }
 
   all_panels = references.to_panels(settings)
+  prove every class: Class {
+    all_panels.any(panel => panel.class == class) or references.pairs_for(class).is_empty()
+  } by {
+    prove all_panels.count(panel => panel.class == class)
+      == min(references.pairs_for(class).size, 1)
+  }
+
   is_by_class = references is :by_class(_)
   entries = List.filled_by(model.size, at => entry_at(model, at, all_panels, is_by_class))
   prove every entry in entries {

@@ -1,7 +1,9 @@
 # Notes
 
 ## Open questions
-None.
+- With the model in model.csv, `-o model.svg --with-csv` gives the table an input's name. The ticket
+  says that a file with the table's name is replaced, but rule 7 outranks that, so the run is refused
+  with exit code 2, and saves neither file. Would you rather the table took another name there?
 
 ## Rules that must always hold
 1. No angle is computed across a break in the chain. That includes omega.
@@ -12,13 +14,16 @@ None.
 5. A residue is called an outlier exactly when its mark is outside the shading of its own panel.
 6. Every residue is either plotted once or listed with a reason, and every outlier is named. With
    `--classes`, it's plotted in its own class's panel.
-7. My input files are never overwritten or added to.
+7. My input files are never overwritten or added to, even by the table that `--with-csv` saves.
 8. I'm warned exactly when the rules for warnings say so, with the right counts, and the picture
    shows each warning whole, in the same words as standard error.
 9. A warning never changes an angle, a region or a verdict.
 10. A bond that's refused for its length is never shown with a length from 1.00 to 2.00 Å.
 11. With `--classes`, a residue is judged by its own class's references alone. Changing another
     class's references never changes its verdict, or its panel's shading.
+12. After a successful run with `--with-csv`, the picture and the table are, byte for byte, what two
+    separate runs would have made.
+13. Without `--with-csv`, no second file is written.
 
 ## Other rules
 - Angles are rounded to 0.01° before they're printed, drawn or judged. 180° is written as -180°, and
@@ -63,3 +68,9 @@ None.
 - A residue that only lacks references counts as not plotted, so it's left out of the totals. Their
   percentages always have two decimals, and their counts have commas, as in 1,234.
 - In the CSV, `region` is the smallest share whose region holds the residue.
+- With `--with-csv`, a picture that's named just `.svg` has the table `.csv`.
+- The table's name comes from `-o` as it was typed, even if that's a symbolic link. A symbolic link
+  at the table's name is followed, as one at the picture's is.
+- If a link makes the table and the picture one file, the picture is saved and stays, and the table
+  counts as one that can't be written. So does a folder or a pipe that has the table's name.
+- A run that can't write one of its files gives no summary, totals or warnings.

@@ -15,6 +15,7 @@ The examples are made up, by examples/generate.py. Don't judge a real model by t
 |-|-|-|
 | `-o FILE` | Saves the result | It's printed |
 | `--csv` | Makes a table of each residue's angles and verdict, in place of the picture | |
+| `--with-csv` | Saves that table too, beside the picture. It needs `-o`, and can't be used with `--csv` | |
 | `--classes` | Judges each class of residue by its own references, in its own panel | |
 | `--title TEXT` | Sets the picture's heading | Ramachandran plot |
 | `--shares LIST` | The percentages of the references to shade | 50,90,98,99.8 |
@@ -23,7 +24,19 @@ The examples are made up, by examples/generate.py. Don't judge a real model by t
 
 A summary goes to standard error, and then any totals and warnings. The exit code is 0 even if there
 are outliers or warnings, 1 for a mistake in a table, 2 for a wrong option, an unreadable file or an
-output that's one of the inputs, and 3 if the result couldn't be written.
+output that's one of the inputs, and 3 if a result couldn't be written.
+
+## The picture and the table from one run
+This saves tmp/plot.svg, and then tmp/plot.csv, which holds just what `--csv` would print.
+
+    tmp/main examples/model.csv examples/references.csv -o tmp/plot.svg --with-csv
+
+A final `.svg`, in any letter case, is changed to `.csv`, and any other name has `.csv` added, so
+`-o round3.2` gives round3.2.csv. A file with that name is replaced without asking, unless it's one
+of the inputs. So with the model in model.csv, `-o model.svg --with-csv` is refused.
+
+That saves neither file, and nor does a wrong option or a mistake in an input. If the table can't be
+written, the new picture stays, and any table beside it may be an earlier run's.
 
 ## The tables
 Both have a header, and cells separated by commas, tabs or semicolons. Columns may be in any order,

@@ -20,6 +20,10 @@ claim before io.save_or_print(out, _) {
   }
 }
 
+claim before io.save(saved, _, _) {
+  every io.read_text(input, _) returned _ { io.is_same_file(saved, input) returned false }
+}
+
 // Nor is anything printed into one. If the system says that standard output is a file, it has to
 // say that it's no input too.
 claim before io.save_or_print(out, _) {
@@ -34,7 +38,7 @@ claim before io.save_or_print(out, _) {
   }
 }
 
-claim never uses files except [io.read_text, io.stat, io.is_same_file, io.save_or_print]
+claim never uses files except [io.read_text, io.stat, io.is_same_file, io.save_or_print, io.save]
 
 // Makes a Ramachandran plot of a protein model, shaded by your own reference angles.
 data Options {
@@ -43,6 +47,7 @@ data Options {
   references: cli.File,  // a table with the columns phi and psi, in degrees
   out: cli.File?,  // save the result here, and don't print it
   csv: Bool,  // make a table of the residues in place of the SVG picture
+  with_csv: Bool,  // save that table too, beside the picture that --out names, as a .csv file
   classes: Bool,  // judge each class of residue by its own references, named in a class column
   title: Text?,  // the picture's heading
   // the percentages of the references to shade; a residue outside the largest is an outlier
@@ -50,6 +55,8 @@ data Options {
   smoothing: Smoothing = 8.0,  // the standard deviation of the smoothing, in degrees
   bins: Bins = 360,            // the number of grid cells along each side
 }
+  where not (with_csv and csv), "--with-csv can't be used with --csv",
+    not with_csv or out is not none, "--with-csv needs --out"
 
 Options is cli.Cli {
   model as "MODEL"
@@ -92,9 +99,36 @@ fn is_printing_to_a_file() -> Bool {
   found is some(io.Stat { kind: :file, .. })
 }
 
-fn refuse_to_overwrite(out: Path, name: Str, input: Path) {
-  is_input = io.is_same_file(out, input) catch e { fail Failure.write_failed(e.unquoted()) }
-  if is_input { fail Failure.bad_file("{name} is one of the input files") }
+fn would_overwrite(out: Path, other: Path) -> Bool {
+  io.is_same_file(out, other) catch e { fail Failure.write_failed(e.unquoted()) }
+}
+
+fn refuse_to_overwrite(out: Path, name: Str, options: Options) {
+  if would_overwrite(out, options.model.path()) or would_overwrite(out, options.references.path()) {
+    fail Failure.bad_file("{name} is one of the input files")
+  }
+}
+
+// Changes a final .svg, in any letter case, to .csv, and adds .csv to any other name.
+fn table_beside(picture: cli.File) -> Path {
+  given = picture.setting()
+  lowered = given.path_text().lower_ascii()
+  if not lowered.ends_with(".svg") { return "{given}.csv" }
+
+  // To with_extension, a dot that begins a name doesn't begin an extension.
+  if lowered == ".svg" or lowered.ends_with("/.svg") { return "{given.parent_folder()}/.csv" }
+  renamed = given.with_extension("csv") else panic("a path that ends in .svg ends in a name")
+  "{renamed}"
+}
+
+// The picture has to be saved by now, since a link to a missing file isn't the same file as it.
+fn save_table(table: Path, text: Str, picture: Path, options: Options) {
+  refuse_to_overwrite(table, table.display(), options)
+  if would_overwrite(table, picture) {
+    fail Failure.write_failed("{table.display()} is the same file as the picture")
+  }
+
+  io.save(table, text) catch e { fail Failure.write_failed(e.unquoted()) }
 }
 
 fn run(options: Options) {
@@ -151,11 +185,14 @@ fn run(options: Options) {
   })
 
   if options.out is some(out) {
-    refuse_to_overwrite(out.path(), "--out", options.model.path())
-    refuse_to_overwrite(out.path(), "--out", options.references.path())
+    refuse_to_overwrite(out.path(), "--out", options)
+    if options.with_csv {
+      // A table that can't be looked at doesn't cost the picture. save_table will report it.
+      table = table_beside(out)
+      refuse_to_overwrite(table, table.display(), options) catch :write_failed(_) {}
+    }
   } else if is_printing_to_a_file() {
-    refuse_to_overwrite(standard_output, "standard output", options.model.path())
-    refuse_to_overwrite(standard_output, "standard output", options.references.path())
+    refuse_to_overwrite(standard_output, "standard output", options)
   }
 
   settings = Settings {
@@ -169,6 +206,10 @@ fn run(options: Options) {
   output = if options.csv { listing.to_csv(result) } else { plot.to_svg(result, title) }
   io.save_or_print(options.out?.path(), add => add(output)) catch e {
     fail Failure.write_failed(e.unquoted())
+  }
+
+  if options.with_csv and options.out is some(out) {
+    save_table(table_beside(out), listing.to_csv(result), out.path(), options)
   }
 
   io.print_error(result.summary())

@@ -510,3 +510,197 @@ test "with --classes, references without a known class are refused" with scenari
     expect result.stderr.starts_with("rama: {message}")
   })
 }
+
+// Two rounds of one model's refinement.
+const first_round = """
+  chain,number,name,n_x,n_y,n_z,ca_x,ca_y,ca_z,c_x,c_y,c_z
+  A,1,MET,2.087,-0.913,0.766,3.538,-1.021,0.856,4.145,-1.431,-0.481
+  A,2,ALA,3.535,-2.423,-1.123,4.013,-2.911,-2.410,3.887,-1.839,-3.488
+  A,3,LEU,2.739,-1.170,-3.518,2.490,-0.120,-4.499,3.430,1.062,-4.292
+  A,4,GLY,3.588,1.474,-3.038,4.459,2.594,-2.703,3.729,3.924,-2.852
+  A,5,SER,2.435,3.853,-3.148,1.621,5.051,-3.318,0.403,5.024,-2.402
+  A,6,LYS,0.135,6.150,-1.748,-1.001,6.258,-0.841,-2.322,6.118,-1.592
+  """
+
+const next_round = """
+  chain,number,name,n_x,n_y,n_z,ca_x,ca_y,ca_z,c_x,c_y,c_z
+  A,1,MET,2.087,-0.913,0.766,3.538,-1.021,0.856,4.145,-1.431,-0.481
+  A,2,ALA,3.535,-2.423,-1.123,4.013,-2.911,-2.410,3.887,-1.839,-3.488
+  A,3,LEU,2.739,-1.170,-3.518,2.490,-0.120,-4.499,2.697,-0.633,-5.920
+  A,4,GLY,3.697,-0.085,-6.602,4.002,-0.486,-7.970,3.145,0.280,-8.973
+  A,5,SER,2.363,1.230,-8.471,1.494,2.036,-9.321,1.757,3.525,-9.125
+  A,6,LYS,1.842,4.256,-10.231,2.091,5.692,-10.183,0.934,6.430,-9.518
+  """
+
+const four_references: Text = "phi,psi\n" + "-65.00,-45.00\n".repeat(3) + "-125.00,135.00\n"
+const unsmoothed = "--bins 36 --smoothing 0 --shares 50,100"
+
+test "the table that's saved beside a picture serves as references" with scenarios {
+  first_listed = """
+    chain,number,name,phi,psi,status,region,reason
+    A,1,MET,,,not plotted,,"first in its chain, so it has no phi"
+    A,2,ALA,-64.98,-45.01,inside,50%,
+    A,3,LEU,-65.00,-45.00,inside,50%,
+    A,4,GLY,85.01,5.01,inside,100%,
+    A,5,SER,-125.00,134.98,inside,100%,
+    A,6,LYS,,,not plotted,,"last in its chain, so it has no psi"
+
+    """
+  next_listed = """
+    chain,number,name,phi,psi,status,region,reason
+    A,1,MET,,,not plotted,,"first in its chain, so it has no phi"
+    A,2,ALA,-64.98,-45.01,inside,50%,
+    A,3,LEU,54.98,-115.04,outlier,,
+    A,4,GLY,85.07,4.99,inside,100%,
+    A,5,SER,-125.01,134.99,inside,100%,
+    A,6,LYS,,,not plotted,,"last in its chain, so it has no psi"
+
+    """
+  (out, beside, judged, listed) = each(
+    ("plot.svg", "plot.csv", "next", next_listed),
+    ("round3.2", "round3.2.csv", "model", first_listed),
+  )
+  with_tool(() => {
+    write_file("model", first_round)
+    write_file("next", next_round)
+    write_file("refs", four_references)
+    both = run_command("model refs {unsmoothed} -o {out} --with-csv")
+    expect both.exit_code == 0 and both.stdout == ""
+    expect both.stderr.contains("6 residues: 4 plotted, including 1 outlier, and 2 not plotted")
+
+    again = run_command("{judged} {beside} {unsmoothed} --csv")
+    expect again.exit_code == 0 and again.stdout == listed
+  })
+}
+
+test "a table with classes replaces the one from an earlier round" with scenarios {
+  model = """
+    chain,number,name,n_x,n_y,n_z,ca_x,ca_y,ca_z,c_x,c_y,c_z
+    A,1,MET,2.087,-0.913,0.766,3.537,-1.049,0.823,4.103,-1.492,-0.522
+    A,2,ALA,3.458,-2.480,-1.133,3.870,-2.969,-2.443,3.694,-1.895,-3.512
+    A,3,GLY,2.548,-1.222,-3.485,2.218,-0.230,-4.501,1.590,-0.885,-5.727
+    A,4,SER,1.352,-2.189,-5.638,0.658,-2.915,-6.695,-0.555,-3.659,-6.148
+    A,5,PRO,-1.674,-3.560,-6.858,-1.707,-2.873,-8.144,-1.661,-1.359,-7.962
+    A,6,LYS,-1.178,-0.660,-8.983,-1.119,0.797,-8.955,-2.518,1.404,-8.911
+    """
+  next = """
+    chain,number,name,n_x,n_y,n_z,ca_x,ca_y,ca_z,c_x,c_y,c_z
+    A,1,MET,2.087,-0.913,0.766,3.537,-1.049,0.823,4.103,-1.492,-0.522
+    A,2,ALA,3.458,-2.480,-1.133,3.870,-2.969,-2.443,3.694,-1.895,-3.512
+    A,3,GLY,2.548,-1.222,-3.485,2.218,-0.230,-4.501,3.174,0.957,-4.445
+    A,4,VAL,3.439,1.440,-3.235,4.386,2.531,-3.037,5.471,2.143,-2.038
+    A,5,SER,6.718,2.457,-2.376,7.836,2.240,-1.465,8.622,3.528,-1.240
+    A,6,PRO,8.952,3.801,0.018,8.677,2.867,1.103,7.196,2.866,1.467
+    A,7,LYS,6.732,1.757,2.034,5.346,1.641,2.470,5.042,2.613,3.605
+    """
+  class_references = """
+    phi,psi,class
+    -65.00,-45.00,general
+    -65.00,-45.00,general
+    -125.00,135.00,general
+    -65.00,-45.00,glycine
+    -75.00,155.00,cis-proline
+    """
+  listed = """
+    chain,number,name,phi,psi,status,region,reason,class,omega
+    A,1,MET,,,not plotted,,"first in its chain, so it has no phi",,
+    A,2,ALA,-65.03,-45.04,inside,50%,,general,178.03
+    A,3,GLY,-64.94,-44.96,outlier,,,glycine,-176.01
+    A,4,VAL,-125.08,135.03,not plotted,,there are no ile-val references,ile-val,177.01
+    A,5,SER,-125.01,135.00,inside,50%,,pre-proline,174.99
+    A,6,PRO,-74.99,155.02,inside,50%,,cis-proline,5.01
+    A,7,LYS,,,not plotted,,"last in its chain, so it has no psi",,
+
+    """
+  with_tool(() => {
+    write_file("model", model)
+    write_file("next", next)
+    write_file("refs", class_references)
+    write_file("out/Round3.csv", table)
+    both = run_command("model refs {unsmoothed} --classes -o out/Round3.SVG --with-csv")
+    expect both.exit_code == 0 and both.stdout == ""
+    expect both.stderr.contains("6 residues: 3 plotted, including 1 outlier, and 3 not plotted")
+
+    again = run_command("next out/Round3.csv {unsmoothed} --classes --csv")
+    expect again.exit_code == 0 and again.stdout == listed
+  })
+}
+
+test "--with-csv saves what two runs would have made, and reports once" with scenarios {
+  command = "model refs {each("", "--classes")} {each(coarse, "--bins 12 --title Refined")}"
+  with_tool(() => {
+    write_file("model", with_glycines)
+    write_file("refs", earlier_results)
+    drawn = run_command("{command} -o alone.svg")
+    expect drawn.exit_code == 0 and read_file("alone.csv") is none
+
+    expect run_command("{command} -o both.svg --with-csv") == CommandResult { stderr: drawn.stderr }
+    expect read_file("both.svg") == read_file("alone.svg")
+    expect read_file("both.csv") == run_command("{command} --csv").stdout
+  })
+}
+
+test "only a final .svg is changed in the table's name" with scenarios {
+  (out, beside) = each(
+    ("plot.sVg", "plot.csv"),
+    ("a.svg.svg", "a.svg.csv"),
+    ("a.svg.bak", "a.svg.bak.csv"),
+    ("plot.csv", "plot.csv.csv"),
+    ("plot.", "plot..csv"),
+    ("svg", "svg.csv"),
+    (".svg", ".csv"),
+    ("..svg", "..csv"),
+    (".plot.svg", ".plot.csv"),
+    ("All.svg/plot", "All.svg/plot.csv"),
+    ("All.svg/.SVG", "All.svg/.csv"),
+    ("All.svg/1.8 Å.svg", "All.svg/1.8 Å.csv"),
+  )
+  with_tool(() => {
+    write_file(beside, "an earlier table")
+    expect run_command("model refs --bins 36 -o '{out}' --with-csv").exit_code == 0
+    expect read_file(out) is some(saved) and saved.starts_with("<svg ")
+    expect read_file(beside) == table
+  })
+}
+
+test "a wrong option or a mistake in an input saves neither file" with scenarios {
+  (arguments, exit_code, message) = each(
+    ("model refs", 2, "--with-csv needs --out"),
+    ("model refs --csv", 2, "--with-csv can't be used with --csv"),
+    ("model refs --csv -o plot.svg", 2, "--with-csv can't be used with --csv"),
+    ("model refs --bins 0 -o plot.svg", 2, "--bins"),
+    ("model refs --classes -o plot.svg", 1, "refs:1: the header lacks class"),
+  )
+  with_tool(() => {
+    result = run_command("{arguments} --with-csv")
+    expect result.exit_code == exit_code and result.stdout == ""
+    expect result.stderr.starts_with("rama: {message}")
+    expect read_file("plot.svg") is none and read_file("plot.csv") is none
+  })
+}
+
+test "if the table would overwrite an input, neither file is saved" with scenarios {
+  name = each("model", "./refs")
+  with_tool(() => {
+    write_file("model.csv", crambin)
+    write_file("refs.csv", references)
+    expect run_command("model.csv refs.csv -o {name}.svg --with-csv")
+      == CommandResult { exit_code: 2, stderr: "rama: {name}.csv is one of the input files\n" }
+    expect read_file("model.csv") == crambin and read_file("refs.csv") == references
+    expect read_file("{name}.svg") is none
+  })
+}
+
+test "a file that can't be written stops the run, and a saved picture stays" with scenarios {
+  with_tool(() => {
+    write_file("first.svg/file", "")
+    expect run_command("model refs --bins 36 -o first.svg --with-csv")
+      == CommandResult { exit_code: 3, stderr: "rama: first.svg: it's a folder\n" }
+    expect read_file("first.csv") is none
+
+    write_file("second.csv/file", "")
+    expect run_command("model refs --bins 36 -o second.svg --with-csv")
+      == CommandResult { exit_code: 3, stderr: "rama: second.csv: it's a folder\n" }
+    expect read_file("second.svg") == run_command("model refs --bins 36").stdout
+  })
+}

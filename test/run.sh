@@ -53,6 +53,36 @@ ln -s loop loop
 expect_exit 3 "$PROGRAM" model refs -o loop
 expect_exit 3 "$PROGRAM" model refs -o "$(printf '%0300d' 0)"
 
+# The table is saved beside the picture, even outside the working folder.
+mkdir here there
+expect_exit 0 sh -c 'cd here && "$PROGRAM" ../model ../refs -o ../there/alone.svg'
+expect_exit 0 sh -c 'cd here && "$PROGRAM" ../model ../refs -o ../there/both.svg --with-csv'
+[ "$(ls -A here)$(ls -A there | tr '\n' ' ')" = 'alone.svg both.csv both.svg ' ]
+cmp there/both.svg there/alone.svg
+expect_exit 0 "$PROGRAM" model refs --csv
+cmp there/both.csv out
+
+# It can't reach an input through a link.
+ln -s refs soft.csv
+ln model hard.csv
+for name in soft hard; do
+  expect_exit 2 "$PROGRAM" model refs -o $name.svg --with-csv
+  expect_text err "$name.csv is one of the input files"
+  [ ! -e $name.svg ]
+done
+cmp refs original
+cmp model copy
+
+# The picture stays if the table can't be looked at, or if a link either way makes them one file.
+ln -s loop.csv loop.csv
+ln -s forward.svg forward.csv
+ln -s back.csv back.svg
+for name in loop forward back; do
+  expect_exit 3 "$PROGRAM" model refs -o $name.svg --with-csv
+  expect_text err "rama: $name.csv"
+  cmp $name.svg there/alone.svg
+done
+
 expect_exit 2 "$PROGRAM" missing refs
 expect_text err 'no such file or folder'
 
@@ -75,3 +105,4 @@ expect_text err 'Within 100%: 100.00% of the plotted residues (170 of 170)'
 
 expect_exit 0 "$PROGRAM" --help
 expect_text out usage
+expect_text out --with-csv

@@ -155,10 +155,13 @@ These are proved, for any residues and references once they've been read, and an
 - The residues are judged with the shares, smoothing and bins that the options hold, and by class
   just when the options say so. Each table's reader is given the whole of its own file, and all the
   references that were read are used.
-- The command writes no file but its result, and saves that only after the system has said that it's
+- The command writes no file but its results, and saves each only after the system has said that it's
   neither input. The same goes for printing, whenever the system says that standard output is a
   file, as with `>>`. That doesn't cover another program moving files meanwhile, or the shell's `>`,
   which empties the file before the command starts.
+- A second file is only written with `--with-csv`, and then no run succeeds without it. It holds the
+  table for the same verdicts as the picture's. It's saved after the picture, and only once the
+  system has said that they're different files. Working out its name is only tested.
 
 The proofs stop at the verdicts, the cells and the list of warnings, so all that's read or written
 as text is only tested:
@@ -175,6 +178,8 @@ as text is only tested:
   one whole.
 - That a refused bond is never shown with a length from 1.00 to 2.00 Å.
 - The CSV, which has to agree with the picture, and the placing of the labels.
+- That `--with-csv` saves, byte for byte, what two separate runs would, and that a wrong option or a
+  mistake in an input saves neither file.
 - The styles and the layout, against one saved picture without classes, in src/golden/. No test runs
   a browser.
 

@@ -171,6 +171,25 @@ fn run(options: Options) {
   }
 
   claim if succeeds { io.save_or_print(options.out?.path(), _) returned _ }
+  claim if succeeds and options.with_csv { io.save returned _ }
+
+  // Nothing is written but that output and, only if it's asked for, one table from the same survey.
+  claim before io.save_or_print(out, _) { identical(out, options.out?.path()) }
+  claim if not options.with_csv { io.save never called }
+  claim io.save.calls.size <= 1 and Survey.new.calls.size <= 1
+  claim before io.save(_, contents, _) {
+    any listing.to_csv returned listed { listed.bytes == contents }
+  }
+
+  // That table goes beside a picture that's been saved, and never on top of it.
+  claim before io.save(saved, _, _) {
+    options.out is some(picture)
+      and table_beside(picture) returned saved
+      and io.save_or_print returned _
+      and after io.save_or_print returned _ {
+        io.is_same_file(saved, picture.path()) returned false
+      }
+  }
 
   // A file is only blamed if it's an input that couldn't be read, or would be overwritten.
   claim if fails :bad_file(_) { io.read_text failed or io.is_same_file returned true }

@@ -179,7 +179,8 @@ as text is only tested:
 - That a refused bond is never shown with a length from 1.00 to 2.00 Å.
 - The CSV, which has to agree with the picture, and the placing of the labels.
 - That `--with-csv` saves, byte for byte, what two separate runs would, and that a wrong option or a
-  mistake in an input saves neither file.
+  mistake in an input saves neither file. After a simulated crash or disk failure, each file is the
+  old one or the new one.
 - The styles and the layout, against one saved picture without classes, in src/golden/. No test runs
   a browser.
 

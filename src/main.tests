@@ -704,3 +704,20 @@ test "a file that can't be written stops the run, and a saved picture stays" wit
     expect read_file("second.svg") == run_command("model refs --bins 36").stdout
   })
 }
+
+test "whatever fails, each file is whole, and the table is never the newer" with scenarios {
+  with_tool(() => {
+    command = "model refs --bins 36"
+    drawn = run_command(command).stdout
+    write_file("plot.svg", "earlier")
+    write_file("plot.csv", "earlier")
+    result = simulate(() => run_command("{command} -o plot.svg --with-csv"))
+
+    is_picture_new = read_file("plot.svg") == drawn
+    is_table_new = read_file("plot.csv") == table
+    expect is_picture_new or read_file("plot.svg") == "earlier"
+    expect is_table_new or read_file("plot.csv") == "earlier"
+    if is_table_new { expect is_picture_new }
+    if result.exit_code == 0 { expect is_table_new }
+  })
+}

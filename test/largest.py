@@ -12,7 +12,7 @@ examples = Path(__file__).resolve().parent.parent / "examples"
 def counts(model, references, options, panels):
     """Returns the numbers of residues, and then of references, in the summary and the legends."""
     command = [os.environ["PROGRAM"], model, references, "--shares", "50,90", "-o", "plot.svg"]
-    subprocess.run(command + options, check=True)
+    subprocess.run(command + options + ["--with-csv"], check=True)
     svg = Path("plot.svg").read_bytes()
     summary = re.search(rb">([\d,]+ residues: .*?)<", svg)[1]
     legend = b"".join(re.findall(rb'legend">.*?</g>', svg, re.DOTALL))
@@ -23,6 +23,8 @@ def counts(model, references, options, panels):
     residues, pairs = [[int(number.replace(b",", b"")) for number in each] for each in found]
     assert len(residues) == 4 + 2 * panels and len(pairs) == 3 * panels
     assert svg.count(b"</title></path>") == residues[1]
+    table = Path("plot.csv").read_bytes()
+    assert table.count(b"\n") == 1 + residues[0] and table.count(b",outlier,") == residues[2]
     return residues, pairs
 
 

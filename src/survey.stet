@@ -185,6 +185,7 @@ pub fn Survey.new(model: [Residue], references: References, settings: Settings) 
   prove every class: Class {
     all_panels.any(panel => panel.class == class) or references.pairs_for(class).is_empty()
   } by {
+    // A class has one panel if it has any references, so a class with no panel has none.
     prove all_panels.count(panel => panel.class == class)
       == min(references.pairs_for(class).size, 1)
   }

@@ -120,6 +120,7 @@ Each is on standard error and in the picture, and none changes an angle, a regio
 - Shades may repeat when there are very many shares, from 83 on.
 - The shell's `>` empties a file before the command starts, so it can still empty an input. Save
   with `-o`, which refuses one.
+- A file that's read through a pipe isn't known to be an input, so a result can replace it.
 - Without `--classes`, one grid judges every residue, so sound glycines are often named, and a
   proline can pass at angles that its ring can't reach.
 - A proline without omega is taken to be trans, though it may be cis. Its `omega` is empty in the CSV.
@@ -132,36 +133,34 @@ These are proved, for any residues and references once they've been read, and an
 - Every residue gets one verdict, and it's never given angles beside a break.
 - A residue that's given angles gets the twists about its own N-CA and CA-C bonds. The formula for a
   twist is only tested.
-- The reason for leaving a residue out is true of it, down to which bond is wrong and its length.
+- The reason that a residue has no angles is true of it, down to which bond is wrong and its length.
   Away from a break, the only reason is that three of its atoms are within about 1° of a line.
 - Each cell of the grid is a sum over all the references, weighed by their distance along each axis,
   going the shorter way around. Sliding the references over the edges by whole cells slides the grid
   and changes nothing else. That the weights are a Gaussian's is only tested.
 - Each chosen share has one region, and there are no others. It holds at least that share of the
   references, no higher density level would, and its count of them is right.
-- An outlier is in no region, and any other residue with angles is given the smallest share whose
-  region holds it. So a residue is an outlier just when the largest chosen share of the references,
-  or more, are in denser cells than its own.
+- An outlier is in no region, and any other plotted residue is given the smallest share whose region
+  holds it. So if the largest share is 99.8%, a residue is an outlier just when at least 99.8% of
+  the references are in denser cells than its own.
 - The cells that are picked for shading are exactly those in which a residue counts as inside.
 - Each warning is found just when its rule says so, with the right share or counts, and the one of
   radians comes first. Taking a reference's weight off its cell leaves exactly the density that all
-  the others give it. The claims above hold with or without a warning.
+  the others give it. The rules above hold with or without a warning.
 - Omega is never computed across a break, and is the twist of the right four atoms.
 - With `--classes`, each residue with angles gets the first class that fits, by its omega and the
   next row. Which names mean glycine, proline, isoleucine and valine is only tested.
 - A class with references has one grid, made from all of them and no others, and a residue is left
   out for lack of references just when it has angles and its class has none. Changing the other
   classes' references changes neither a class's regions nor its residues' verdicts.
-- The residues are judged with the shares, smoothing and bins that the options hold, and by class
-  just when the options say so. Each table's reader is given the whole of its own file, and all the
-  references that were read are used.
-- The command writes no file but its results, and saves each only after the system has said that it's
-  neither input. The same goes for printing, whenever the system says that standard output is a
-  file, as with `>>`. That doesn't cover another program moving files meanwhile, or the shell's `>`,
-  which empties the file before the command starts.
-- A second file is only written with `--with-csv`, and then no run succeeds without it. It holds the
-  table for the same verdicts as the picture's. It's saved after the picture, and only once the
-  system has said that they're different files. Working out its name is only tested.
+- The residues are judged with your shares, smoothing and bins, and by class just with `--classes`.
+  Each input file is read whole, and all the references that were found in it are used.
+- The command saves only the file that `-o` names and, with `--with-csv`, one table.
+- No result is saved over an input, or printed into one, as with `>>`. That rests on asking the
+  system first whether they're the same file. It doesn't cover messages on standard error, another
+  program moving files meanwhile, or the `>` and the pipes under Limits.
+- With `--with-csv`, no run succeeds without saving the table of that run's verdicts. It's saved
+  after the file that `-o` names, and never over it. Its name and folder are only tested.
 
 The proofs stop at the verdicts, the cells and the list of warnings, so all that's read or written
 as text is only tested:
@@ -178,6 +177,7 @@ as text is only tested:
   one whole.
 - That a refused bond is never shown with a length from 1.00 to 2.00 Å.
 - The CSV, which has to agree with the picture, and the placing of the labels.
+- The exit codes, and that what's printed or saved by `-o` is the picture, or the table with `--csv`.
 - That `--with-csv` saves, byte for byte, what two separate runs would, and that a wrong option or a
   mistake in an input saves neither file. After a simulated crash or disk failure, each file is the
   old one or the new one.

@@ -54,3 +54,52 @@ I saw each of these. They follow from the rules as they stand, but could hurt, t
   6 s, or 32 s with six classes on the finest grid. I also looked at six panels in Chromium.
 - What README.md calls proved. In a scratch copy, the claims in src/main.stet were still proved with
   the table saved in place of the picture, and with exit code 0 after a failed write.
+
+## 2027-01-07, at 90b1ccb
+I looked where the review above didn't, and found no new bug. Its two bugs are still there. Below,
+the large model is from `examples/generate.py 200000 2000000`, so nearly all its residues are sound.
+
+### For the owner to decide
+I saw each of these. No rule forbids them, but they could hurt, the first most of all.
+- **Repeated references silence the warning that there are too few.** The first 1,000 rows of
+  references.csv make 4,503 of the large model's 199,990 plotted residues outliers, or 2.25% where
+  0.2% was chosen, and there's a warning. Ten copies of those rows give the same 4,503, and no
+  warning. With the first 2,000 rows, four copies silence it. You chose that other references at
+  the same angles count, but README.md's recipe makes such copies from a model with identical
+  chains, and doesn't caution against that.
+- **A decimal comma in `--shares` is read as two shares.** `--shares 99,8` shades 8% and 99%, so the
+  large model has 2,315 outliers in place of 691. Likewise, `--shares 0.5,0.9,0.98` is taken as
+  percentages, and 169 of model.csv's 170 plotted residues are outliers. Neither gives a warning.
+- **Too much smoothing, or too few bins, can pass strained residues in silence.** model.csv has 9
+  outliers, of which 5 were strained on purpose. `--bins 6` names only 3, and `--bins 4` or
+  `--smoothing 180` only 1, with no warning.
+- **A modified proline isn't a proline.** With PRO changed to HYP, hydroxyproline, in
+  examples/classes/, all ten that have angles are judged as `general`. That's the rule, but it
+  matters for a collagen, and README.md doesn't list it among the limits.
+- **One angle can be rounded two ways.** A reference at `-63.005` becomes -63.01°, but `296.995`,
+  the same angle, becomes -63.00°, in the next cell. With that phi and a psi of -42 as the only
+  reference, a residue at (-62.54°, -41.47°) is an outlier by the first, and inside by the second.
+  With 10,000 references to three decimals, writing them from 0 to 360 changed 4 rows of the large
+  model's CSV. With two decimals, it changed none.
+- **A table that isn't UTF-8 is refused with exit code 2 and no line,** even for one Latin-1 `Å` in
+  an extra column. README.md doesn't say that UTF-8 is needed.
+- **A name such as `=1+1` goes into the CSV unchanged,** where a spreadsheet may run it as a formula.
+
+### What I tried
+- The picture as Chromium paints it. At about 9,000 marks clear of a cell's edge, on grids of 7 to
+  1,440 bins, the pixel beneath was white just for the outliers. One of those pictures was 37 MB.
+- Every text's measured box in ten pictures, with crowded labels, long titles, 50 shares and six
+  panels with warnings. None overlapped or was cut off. With the wider DejaVu Sans forced in place
+  of the picture's own fonts, two titles of about 90 characters or more lost their ends.
+- Labels for a lone outlier at 144 places, most by an edge or a corner, and for 60 copies of a model.
+- A model that was turned, moved far away, mirrored, reversed, sorted as text or given in nanometers.
+- 400 tables with shuffled columns, blank lines, and another table quoted inside a cell. The good
+  ones gave the same results, and each mistake was reported on the right line. Also 26 ways to write
+  a number or a missing value, and other programs' comments, quoting and last lines.
+- 100 runs of `--with-csv` that were sent one of four signals at different times, and one under a
+  limit on file size. Each file was the old one or the whole new one. Seven of the stopped runs left
+  the new picture beside the old table, and seven left an extra file in the folder.
+- Closed, full and non-blocking standard streams, pipes that stall for 75 s, a descriptor as `-o`,
+  an input through /dev/stdin, file modes, locales, and misspelled or repeated options.
+- 4.5 GB of references through a pipe took 7 s, 99 shares of ten million references 11 s, and
+  10,000 shares of the example's 2 s.

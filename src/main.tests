@@ -721,3 +721,41 @@ test "whatever fails, each file is whole, and the table is never the newer" with
     if result.exit_code == 0 { expect is_table_new }
   })
 }
+
+const five_residues = """
+  chain,number,name,n_x,n_y,n_z,ca_x,ca_y,ca_z,c_x,c_y,c_z
+  A,1,MET,2.087,-0.913,0.766,3.538,-1.021,0.856,4.155,-1.310,-0.508
+  A,2,ALA,3.497,-2.170,-1.279,3.979,-2.533,-2.606,3.962,-1.333,-3.547
+  A,3,LEU,2.865,-0.583,-3.520,2.721,0.593,-4.370,2.935,0.241,-5.839
+  A,4,SER,3.992,0.792,-6.426,4.310,0.538,-7.826,5.733,0.013,-7.982
+  A,5,THR,5.889,-1.024,-8.798,7.198,-1.621,-9.035,8.169,-0.605,-9.628
+  """
+
+const helix_and_sheet = "phi,psi\n-64,-44\n-66,-46\n-124,134\n-126,136\n"
+const one_region = "--bins 36 --smoothing 0 --shares 100"
+
+const five_listed = """
+  chain,number,name,phi,psi,status,region,reason
+  A,1,MET,,,not plotted,,"first in its chain, so it has no phi"
+  A,2,ALA,-64.94,-45.02,inside,100%,
+  A,3,LEU,55.01,-115.03,outlier,,
+  A,4,SER,-124.98,135.01,inside,100%,
+  A,5,THR,,,not plotted,,"last in its chain, so it has no psi"
+
+  """
+
+fn kept(name: Str) -> CommandResult {
+  stderr = "rama: {name} isn't an earlier result, so it won't be replaced\n"
+  CommandResult { exit_code: 2, stderr }
+}
+
+test "a plot of part of a model doesn't cost the whole model its coordinates" with scenarios {
+  with_tool(() => {
+    write_file("model.csv", five_residues)
+    write_file("part.csv", five_residues.lines()[..4].join("\n"))
+    write_file("refs", helix_and_sheet)
+    expect run_command("part.csv refs {one_region} -o model.svg --with-csv") == kept("model.csv")
+    expect read_file("model.svg") is none
+    expect run_command("model.csv refs {one_region} --csv").stdout == five_listed
+  })
+}

@@ -73,6 +73,13 @@ done
 cmp refs original
 cmp model copy
 
+# Nor is a model replaced when it's read through a pipe, and so isn't known to be an input.
+cp model piped.csv
+expect_exit 2 sh -c 'cat piped.csv | "$PROGRAM" /dev/stdin refs -o piped.svg --with-csv'
+expect_text err "piped.csv isn't an earlier result, so it won't be replaced"
+[ ! -e piped.svg ]
+cmp piped.csv model
+
 # The picture stays if the table can't be looked at, or if a link either way makes them one file.
 ln -s loop.csv loop.csv
 ln -s forward.svg forward.csv

@@ -759,3 +759,66 @@ test "a plot of part of a model doesn't cost the whole model its coordinates" wi
     expect run_command("model.csv refs {one_region} --csv").stdout == five_listed
   })
 }
+
+const results_header = "chain,number,name,phi,psi,status,region,reason"
+
+// What a file at the table's name is made of.
+type Scrap = header | class_columns | line_feed | carriage_return | coordinates | byte(u8)
+
+fn Scrap.bytes(self) -> List<u8> {
+  match self {
+    :header => concat([results_header])
+    :class_columns => concat([",class,omega"])
+    :line_feed => ['\n']
+    :carriage_return => ['\r']
+    :coordinates => concat([crambin])
+    :byte(value) => [value]
+  }
+}
+
+test "the table replaces only a file that's empty or begins with a line that's a header" (
+  scraps: List<Scrap>,
+) with scenarios {
+  start = each("", results_header, "{results_header},class,omega")
+  earlier = concat([start, scraps.flat_map(scrap => scrap.bytes())])
+  first_line = earlier.cut('\n').0.utf8_lossy()
+  is_result = first_line == results_header or first_line == "{results_header},class,omega"
+  with_tool(() => {
+    write_file("plot.svg", "earlier")
+    write_file("plot.csv", earlier)
+    result = run_command("model refs --bins 36 -o plot.svg --with-csv")
+    if earlier.is_empty() or is_result {
+      expect result == CommandResult { stderr: summary } and read_file("plot.csv") == table
+    } else {
+      expect result == kept("plot.csv")
+      expect scenarios.read_file_bytes("plot.csv") == earlier and read_file("plot.svg") == "earlier"
+    }
+  })
+}
+
+test "a file that only looks like an earlier result is kept" with scenarios {
+  earlier = each(
+    "\n{table}",
+    "\u{feff}{table}",
+    table.replace("\n", "\r\n"),
+    table.replace(",", "\t"),
+    table.upper_ascii(),
+    table.replace("reason", "reason,class"),
+    table.replace("reason", "reason,class,omega,note"),
+    results_header.trim_suffix("n"),
+  )
+  with_tool(() => {
+    write_file("plot.csv", earlier)
+    expect run_command("model refs --bins 36 -o plot.svg --with-csv") == kept("plot.csv")
+    expect read_file("plot.csv") == earlier and read_file("plot.svg") is none
+  })
+}
+
+test "a file that can't be read is kept, even if it's an earlier result" with scenarios {
+  with_tool(() => {
+    write_file("plot.csv", table)
+    scenarios.main_host().edit_disk(disk => { disk.denied = ["plot.csv"] })
+    expect run_command("model refs --bins 36 -o plot.svg --with-csv") == kept("plot.csv")
+    expect read_file("plot.svg") is none
+  })
+}

@@ -80,11 +80,27 @@ expect_text err "piped.csv isn't an earlier result, so it won't be replaced"
 [ ! -e piped.svg ]
 cmp piped.csv model
 
-# The picture stays if the table can't be looked at, or if a link either way makes them one file.
+# A link at the table's name is judged by the file that it leads to.
+ln -s piped.csv soft-copy.csv
+ln piped.csv hard-copy.csv
+for name in soft-copy hard-copy; do
+  expect_exit 2 "$PROGRAM" model refs -o $name.svg --with-csv
+  expect_text err "rama: $name.csv isn't an earlier result, so it won't be replaced"
+  [ ! -e $name.svg ]
+  cmp $name.csv model
+done
+head -n 1 there/both.csv > earlier
+ln -s earlier linked.csv
+expect_exit 0 "$PROGRAM" model refs -o linked.svg --with-csv
+cmp earlier there/both.csv
+
+# The picture stays if the table is a pipe or can't be looked at, or if a link either way makes them
+# one file.
+mkfifo pipe.csv
 ln -s loop.csv loop.csv
 ln -s forward.svg forward.csv
 ln -s back.csv back.svg
-for name in loop forward back; do
+for name in pipe loop forward back; do
   expect_exit 3 "$PROGRAM" model refs -o $name.svg --with-csv
   expect_text err "rama: $name.csv"
   cmp $name.svg there/alone.svg

@@ -1,9 +1,8 @@
 # Notes
 
 ## Open questions
-- With the model in model.csv, `-o model.svg --with-csv` gives the table an input's name. The ticket
-  says that a file with the table's name is replaced, but rule 7 outranks that, so the run is refused
-  with exit code 2, and saves neither file. Would you rather the table took another name there?
+- Is a result that a spreadsheet has saved again, with CR LF or a byte-order mark, still an earlier
+  result? I took "exactly a header" to mean byte for byte, so `--with-csv` keeps such a file.
 
 ## Rules that must always hold
 1. No angle is computed across a break in the chain. That includes omega.
@@ -24,6 +23,7 @@
 12. After a successful run with `--with-csv`, the picture and the table are, byte for byte, what two
     separate runs would have made.
 13. Without `--with-csv`, no second file is written.
+14. `--with-csv` never saves its table over coordinates, even if they were read through a pipe.
 
 ## Other rules
 - Angles are rounded to 0.01° before they're printed, drawn or judged. 180° is written as -180°, and
@@ -71,6 +71,9 @@
 - With `--with-csv`, a picture that's named just `.svg` has the table `.csv`.
 - The table's name comes from `-o` as it was typed, even if that's a symbolic link. A symbolic link
   at the table's name is followed, as one at the picture's is.
-- If a link makes the table and the picture one file, the picture is saved and stays, and the table
-  counts as one that can't be written. So does a folder or a pipe that has the table's name.
+- If a symbolic link makes the table and the picture one file, and that's missing or may be replaced,
+  the picture is saved and stays, and the table counts as one that can't be written. So does a link
+  that loops. A link into a folder that can't be entered counts as a file that can't be read.
+- The file at the table's name is looked at after the inputs are read, and again just before the
+  table is saved. One that appears in between is kept too, with exit code 2, but the picture stays.
 - A run that can't write one of its files gives no summary, totals or warnings.

@@ -24,7 +24,7 @@ The examples are made up, by examples/generate.py. Don't judge a real model by t
 
 A summary goes to standard error, and then any totals and warnings. The exit code is 0 even if there
 are outliers or warnings, 1 for a mistake in a table, 2 for a wrong option, an unreadable file or an
-output that's one of the inputs, and 3 if a result couldn't be written.
+output that's one of the inputs or mustn't be replaced, and 3 if a result couldn't be written.
 
 ## The picture and the table from one run
 This saves tmp/plot.svg, and then tmp/plot.csv, which holds just what `--csv` would print.
@@ -32,11 +32,16 @@ This saves tmp/plot.svg, and then tmp/plot.csv, which holds just what `--csv` wo
     tmp/main examples/model.csv examples/references.csv -o tmp/plot.svg --with-csv
 
 A final `.svg`, in any letter case, is changed to `.csv`, and any other name has `.csv` added, so
-`-o round3.2` gives round3.2.csv. A file with that name is replaced without asking, unless it's one
-of the inputs. So with the model in model.csv, `-o model.svg --with-csv` is refused.
+`-o round3.2` gives round3.2.csv. The table never takes another name.
+
+It replaces a file only if that's empty, or is an earlier result: one whose first line is exactly a
+header that `--csv` prints, with or without `--classes`. Any other file is kept, even through a link,
+and so is an input, or a file that can't be read. So with the model in model.csv,
+`-o model.svg --with-csv` is refused with exit code 2, even if the model is read through a pipe.
 
 That saves neither file, and nor does a wrong option or a mistake in an input. If the table can't be
-written, the new picture stays, and any table beside it may be an earlier run's.
+written, as when a folder or a pipe has its name, the new picture stays, and any table beside it may
+be an earlier run's.
 
 ## The tables
 Both have a header, and cells separated by commas, tabs or semicolons. Columns may be in any order,
@@ -120,7 +125,8 @@ Each is on standard error and in the picture, and none changes an angle, a regio
 - Shades may repeat when there are very many shares, from 83 on.
 - The shell's `>` empties a file before the command starts, so it can still empty an input. Save
   with `-o`, which refuses one.
-- A file that's read through a pipe isn't known to be an input, so a result can replace it.
+- A file that's read through a pipe isn't known to be an input. So it can still be replaced if `-o`
+  itself names it, or by the table if it's earlier results that are piped in as references.
 - Without `--classes`, one grid judges every residue, so sound glycines are often named, and a
   proline can pass at angles that its ring can't reach.
 - A proline without omega is taken to be trans, though it may be cis. Its `omega` is empty in the CSV.
@@ -161,6 +167,9 @@ These are proved, for any residues and references once they've been read, and an
   program moving files meanwhile, or the `>` and the pipes under Limits.
 - With `--with-csv`, no run succeeds without saving the table of that run's verdicts. It's saved
   after the file that `-o` names, and never over it. Its name and folder are only tested.
+- If the system says that a regular file has the table's name, that's only replaced once it's been
+  read, and found to be empty or to start with a header. Which first lines count as a header is only
+  tested, and another program could still change the file between the look and the save.
 
 The proofs stop at the verdicts, the cells and the list of warnings, so all that's read or written
 as text is only tested:

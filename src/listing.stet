@@ -4,6 +4,17 @@ import ./angles
 import ./regions
 import ./survey { Survey, Verdict }
 
+const plain_header = "chain,number,name,phi,psi,status,region,reason"
+const class_header = "chain,number,name,phi,psi,status,region,reason,class,omega"
+
+// A file's first line is known to be a header or not after this many bytes.
+pub const max_header_bytes = class_header.size + 1
+
+pub fn starts_with_header(contents: [u8]) -> Bool {
+  first_line = contents.cut('\n').0
+  first_line == plain_header.bytes or first_line == class_header.bytes
+}
+
 fn verdict_cells(verdict: Verdict) -> List<Text> {
   match verdict {
     :inside(pair, share) => {
@@ -19,9 +30,9 @@ fn verdict_cells(verdict: Verdict) -> List<Text> {
 
 pub fn to_csv(survey: Survey) -> Text {
   var out = csv.Writer.for_programs(',', line_ending: :lf)
-  var header: List<Text> = ["chain", "number", "name", "phi", "psi", "status", "region", "reason"]
-  if survey.is_by_class { header += ["class", "omega"] }
-  out.write_row(header)
+  header = if survey.is_by_class { class_header } else { plain_header }
+  for column in header.split(',') { out.write_cell(column) }
+  out.end_row()
   for entry in survey.entries {
     for cell in [entry.residue.chain, entry.residue.number, entry.residue.name] {
       out.write_cell(cell)

@@ -38,7 +38,22 @@ claim before io.save_or_print(out, _) {
   }
 }
 
-claim never uses files except [io.read_text, io.stat, io.is_same_file, io.save_or_print, io.save]
+// The table is only saved where the system has just said that there's no regular file, or over one
+// that was then read and found to be an earlier result.
+claim before io.save(saved, _, _) {
+  last io.stat(saved) returned found
+    and (found is not some(io.Stat { kind: :file, .. })
+      or last is_earlier_result(saved) returned true)
+}
+
+claim never uses files except [
+  io.read_text,
+  io.stat,
+  io.is_same_file,
+  is_earlier_result,
+  io.save_or_print,
+  io.save,
+]
 
 // Makes a Ramachandran plot of a protein model, shaded by your own reference angles.
 data Options {
@@ -109,6 +124,38 @@ fn refuse_to_overwrite(out: Path, name: Str, options: Options) {
   }
 }
 
+// An empty file counts as an earlier result, and one that can't be read doesn't.
+fn is_earlier_result(path: Path) -> Bool {
+  claim never uses files except [files.read]
+  claim every contents: List<u8> {
+    if result and io.holds(path.display(), contents) {
+      contents.is_empty() or listing.starts_with_header(contents)
+    }
+  }
+
+  var start = List.filled(listing.max_header_bytes, u8(0))
+  size = io.open(path).read_at(0, edit start) catch _ { return false }
+  size == 0 or listing.starts_with_header(start[..size])
+}
+
+// A file that isn't a known input may still be the user's only copy of a model, since a pipe
+// doesn't say where it came from. A folder or a pipe is left for io.save to refuse, as a read could
+// wait.
+fn may_replace(table: Path) -> Bool {
+  found = io.stat(table) catch e {
+    if e.reason is :denied { return false }
+    fail Failure.write_failed(e.unquoted())
+  }
+
+  found is not some(io.Stat { kind: :file, .. }) or is_earlier_result(table)
+}
+
+fn refuse_to_replace(table: Path) {
+  if not may_replace(table) {
+    fail Failure.bad_file("{table.display()} isn't an earlier result, so it won't be replaced")
+  }
+}
+
 // Changes a final .svg, in any letter case, to .csv, and adds .csv to any other name.
 fn table_beside(picture: cli.File) -> Path {
   given = picture.setting()
@@ -128,6 +175,7 @@ fn save_table(table: Path, text: Str, picture: Path, options: Options) {
     fail Failure.write_failed("{table.display()} is the same file as the picture")
   }
 
+  refuse_to_replace(table)  // A file may have appeared while the picture was being made.
   io.save(table, text) catch e { fail Failure.write_failed(e.unquoted()) }
 }
 
@@ -191,8 +239,13 @@ fn run(options: Options) {
       }
   }
 
-  // A file is only blamed if it's an input that couldn't be read, or would be overwritten.
-  claim if fails :bad_file(_) { io.read_text failed or io.is_same_file returned true }
+  // A file is only blamed if it's an input that couldn't be read or would be overwritten, or if
+  // it's one that the table mustn't replace.
+  claim if fails :bad_file(_) {
+    io.read_text failed
+      or io.is_same_file returned true
+      or (options.with_csv and may_replace returned false)
+  }
 
   model = read_table(options.model.path(), options.model.text(), tables.read_model)
   references = read_table(options.references.path(), options.references.text(), text => {
@@ -209,6 +262,7 @@ fn run(options: Options) {
       // A table that can't be looked at doesn't cost the picture. save_table will report it.
       table = table_beside(out)
       refuse_to_overwrite(table, table.display(), options) catch :write_failed(_) {}
+      refuse_to_replace(table) catch :write_failed(_) {}
     }
   } else if is_printing_to_a_file() {
     refuse_to_overwrite(standard_output, "standard output", options)

@@ -1,4 +1,5 @@
 // These tests run the real main on a simulated machine.
+import file_details
 import server/scenarios { CommandResult, check_all_or_nothing, read_file, run_command, write_file }
 import ./picture { Picture }
 
@@ -656,7 +657,7 @@ test "only a final .svg is changed in the table's name" with scenarios {
     ("All.svg/1.8 Å.svg", "All.svg/1.8 Å.csv"),
   )
   with_tool(() => {
-    write_file(beside, "an earlier table")
+    write_file(beside, earlier_results)
     expect run_command("model refs --bins 36 -o '{out}' --with-csv").exit_code == 0
     expect read_file(out) is some(saved) and saved.starts_with("<svg ")
     expect read_file(beside) == table
@@ -710,13 +711,13 @@ test "whatever fails, each file is whole, and the table is never the newer" with
     command = "model refs --bins 36"
     drawn = run_command(command).stdout
     write_file("plot.svg", "earlier")
-    write_file("plot.csv", "earlier")
+    write_file("plot.csv", earlier_results)
     result = simulate(() => run_command("{command} -o plot.svg --with-csv"))
 
     is_picture_new = read_file("plot.svg") == drawn
     is_table_new = read_file("plot.csv") == table
     expect is_picture_new or read_file("plot.svg") == "earlier"
-    expect is_table_new or read_file("plot.csv") == "earlier"
+    expect is_table_new or read_file("plot.csv") == earlier_results
     if is_table_new { expect is_picture_new }
     if result.exit_code == 0 { expect is_table_new }
   })
@@ -817,8 +818,33 @@ test "a file that only looks like an earlier result is kept" with scenarios {
 test "a file that can't be read is kept, even if it's an earlier result" with scenarios {
   with_tool(() => {
     write_file("plot.csv", table)
-    scenarios.main_host().edit_disk(disk => { disk.denied = ["plot.csv"] })
+    if each(true, false) {
+      file_details.chmod("plot.csv", 0o200)  // It can be looked at and written.
+    } else {
+      scenarios.main_host().edit_disk(disk => { disk.denied = ["plot.csv"] })
+    }
+
     expect run_command("model refs --bins 36 -o plot.svg --with-csv") == kept("plot.csv")
     expect read_file("plot.svg") is none
+  })
+}
+
+test "an earlier result with classes is replaced by one without" with scenarios {
+  with_tool(() => {
+    write_file("model", five_residues)
+    write_file("refs", helix_and_sheet)
+    write_file("plot.csv", earlier_results.lines()[..2].join("\n") + "\n")
+    result = run_command("model refs {one_region} -o plot.svg --with-csv")
+    expect result.exit_code == 0 and result.stdout == ""
+    expect result.stderr.contains("5 residues: 3 plotted, including 1 outlier, and 2 not plotted")
+    expect read_file("plot.csv") == five_listed
+  })
+}
+
+test "whatever fails, the table is never saved over coordinates" with scenarios {
+  with_tool(() => {
+    write_file("plot.csv", crambin)
+    result = simulate(() => run_command("model refs --bins 36 -o plot.svg --with-csv"))
+    expect result.exit_code != 0 and read_file("plot.csv") == crambin
   })
 }

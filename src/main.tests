@@ -848,3 +848,38 @@ test "whatever fails, the table is never saved over coordinates" with scenarios 
     expect result.exit_code != 0 and read_file("plot.csv") == crambin
   })
 }
+
+test "ditto marks don't hide the residues between them" with scenarios {
+  notes = ["note", "weak density", `"`, "fine", `"`, "fine"]
+  var model = ""
+  for at, line in five_residues.lines() { model.add("{line.replace(",", "\t")}\t{notes[at]}\n") }
+  with_tool(() => {
+    write_file("model.tsv", model)
+    write_file("refs", helix_and_sheet)
+    expect run_command("model.tsv refs {one_region} --csv") == CommandResult {
+      exit_code: 1,
+      stderr: "rama: model.tsv:3: a quoted cell runs over several lines\n",
+    }
+  })
+}
+
+test "ditto marks don't hide the references between them" with scenarios {
+  with_tool(() => {
+    write_file("model", five_residues)
+    write_file(
+      "refs.csv",
+      """
+        phi,source,psi
+        -64,"helix, first turn",-44
+        -66,helix,-46
+        -124,",134
+        -126,",136
+
+        """,
+    )
+    expect run_command("model refs.csv {one_region} --csv") == CommandResult {
+      exit_code: 1,
+      stderr: "rama: refs.csv:4: a quoted cell runs over several lines\n",
+    }
+  })
+}

@@ -49,6 +49,7 @@ table Piece | text: Str {
   bar       | "|"
   quote     | `"`
   newline   | "\n"
+  cr        | "\r"
 }
 
 data Extra { place: u8, name: List<Piece>, cell: List<Piece> }
@@ -68,11 +69,80 @@ fn with_extras(names: Str, cells: Str, extras: [Extra], separator: csv.Separator
   out.take_text()
 }
 
-test "whatever extra columns a table has, it reads the same" (extras: List<Extra>) {
+fn on_one_line(pieces: [Piece]) -> List<Piece> {
+  pieces.filter(piece => piece is not :newline | :cr)
+}
+
+test "whatever extra columns a table has, it reads the same if each cell is on one line" (
+  drawn: List<Extra>,
+) {
+  extras = drawn.map(extra => Extra {
+    ..extra,
+    name: on_one_line(extra.name),
+    cell: on_one_line(extra.cell),
+  })
+
   separator: csv.Separator = each(',', '\t', ';')
   expect read_model(with_extras(header, row, extras, separator)) == [glycine()]
   expect read_references(with_extras("phi,psi", "1,2", extras, separator))
     == [Pair { phi: 100, psi: 200 }]
+}
+
+const several_lines = "a quoted cell runs over several lines"
+
+test "a line break in any cell is refused, with the line where its row starts" (
+  extras: List<Extra>,
+) {
+  in_header = extras.any(extra => extra.name != on_one_line(extra.name))
+  in_row = extras.any(extra => extra.cell != on_one_line(extra.cell))
+  problem = if in_header {
+    "1: {several_lines}"
+  } else if in_row {
+    "2: {several_lines}"
+  } else {
+    "accepted"
+  }
+
+  separator: csv.Separator = each(',', '\t', ';')
+  expect model_problem(with_extras(header, row, extras, separator)) == problem
+  expect reference_problem(with_extras("phi,psi", "1,2", extras, separator)) == problem
+  expect class_problem(with_extras("phi,psi,class", "1,2,general", extras, separator)) == problem
+}
+
+// What a person might type as a note, with no thought for CSV's rules.
+table Note | text: Str {
+  empty    | ""
+  word     | "fine"
+  ditto    | `"`
+  quoted   | `"a, b"`
+  opens    | `"weak`
+  closes   | `density"`
+}
+
+test "a table that's accepted has a row for every line, whatever its notes say" (
+  top: Note,
+  notes: List<Note>,
+) {
+  var model = "{header.trim()},{top.text}\n", pairs = "phi,{top.text},psi,class\n"
+  for at, note in notes {
+    model.add("{row.trim().replace("52A", "{at}")},{note.text}\n")
+    pairs.add("1,{note.text},2,general\n")
+  }
+
+  if model_problem(model) == "accepted" { expect read_model(model).size == notes.size }
+  if reference_problem(pairs) == "accepted" { expect read_references(pairs).size == notes.size }
+  if class_problem(pairs) == "accepted" { expect read_class_references(pairs).size == notes.size }
+}
+
+test "a line break is reported before any mistake that it causes" {
+  (text, line) = each(
+    ("\",phi,psi\n\",1,2\nx,3,4\n", 1),          // It hides the columns' names.
+    ("phi,psi,a,b\n\n1,2,\",x\n3,4,x,\"\n", 3),  // It leaves too few cells.
+    ("phi,psi\n1,2\n3,\"\n4,\"\n", 3),           // It isn't a number.
+    ("phi,psi\r\n1,\"2\r\n\"\r\n", 2),           // It would be trimmed.
+    ("phi,psi,a\n,,\"\n1,2,\"\n3,4,x\n", 2),     // Its row would be skipped.
+  )
+  expect reference_problem(text.replace(",", each(",", "\t", ";"))) == "{line}: {several_lines}"
 }
 
 test "a column that's used can't be given twice" {

@@ -24,6 +24,7 @@
     separate runs would have made.
 13. Without `--with-csv`, no second file is written.
 14. `--with-csv` never saves its table over coordinates, even if they were read through a pipe.
+15. No row of an accepted table is hidden inside another.
 
 ## Other rules
 - Angles are rounded to 0.01° before they're printed, drawn or judged. 180° is written as -180°, and
@@ -43,6 +44,8 @@
 - A whole table is refused, with the line, for a cell that isn't a number, an atom with only some of
   its coordinates, a repeated chain and number (as with alternate conformations), or no rows. So is
   one that repeats a column that's used, or has a stray quote or a row of the wrong length.
+- A line break in a cell is an LF or a CR. It's reported before the row's other mistakes, except for
+  a quote that's never closed, or has text after it.
 - A reference angle of 360° or more, either way, is refused, since programs write 360 or 999 for an
   undefined angle.
 - A reference row whose phi and psi are both empty or blank is skipped, whatever its class says.

@@ -45,7 +45,9 @@ be an earlier run's.
 
 ## The tables
 Both have a header, and cells separated by commas, tabs or semicolons. Columns may be in any order,
-and extra ones are ignored.
+and extra ones are ignored. A cell may be quoted, but a table is refused if any cell holds a line
+break, even in the header or an extra column. Two ditto marks (`"`) would otherwise hide the rows
+between them. That refuses a real note of two lines too, so put it on one.
 
 **The model** has a row for each residue, in chain order, with N, CA and C in ångströms. `chain` is
 optional, and `number` may have an insertion code. For a missing atom, leave its three cells empty.
@@ -173,8 +175,8 @@ These are proved, for any residues and references once they've been read, and an
 
 The proofs stop at the verdicts, the cells and the list of warnings, so all that's read or written
 as text is only tested:
-- Reading the tables and the options. test/largest.py checks that no row is lost among a million
-  residues and ten million references.
+- Reading the tables and the options, and that no row is hidden inside another. test/largest.py
+  checks that no row is lost among a million residues and ten million references.
 - The picture, which the tests read back by its own axis labels and legend. Each residue is drawn
   once at its angles or listed with its reason, each outlier is named, each place has the color of
   the smallest share that holds it, and a mark is red just when it's off the shading. test/large.py

@@ -29,6 +29,21 @@ fn find_separator(text: Str, required: [Text]) -> csv.Separator {
     else csv.guess_separator(text)
 }
 
+// Returns false if no row is left. A cell of several lines is refused, since that's how two lone
+// quotes, such as ditto marks, would swallow the rows between them.
+fn next_row(edit rows: csv.Reader) -> Bool {
+  claim if succeeds and result {
+    every text in rows.row { not text.has('\n') and not text.has('\r') }
+  }
+
+  has_row = rows.next() catch e { fail bad_csv(e) }
+  if has_row and rows.row.any(text => text.bytes.any(byte => byte is '\n' | '\r')) {
+    fail BadTable { line: rows.line, problem: "a quoted cell runs over several lines" }
+  }
+
+  has_row
+}
+
 data Row { line: Int, names: [Text], cells: [Text] }
 
 fn Row.get(self, column: Str) -> Str? { @cells[try @names.find(column)] }
@@ -37,7 +52,7 @@ fn Row.get(self, column: Str) -> Str? { @cells[try @names.find(column)] }
 // those and the `optional` ones need names of their own. Returns the header's line.
 fn each_row(text: Str, required: [Text], optional: [Text], handle: fn(Row) fails BadTable) -> Int {
   var rows = csv.reader(text, find_separator(text, required))
-  _ = rows.next() catch e { fail bad_csv(e) }
+  _ = next_row(edit rows)
   (names, header_line) = (column_names(rows.row), rows.line)
   if (required + optional).any(column => names.count(name => name == column) > 1) {
     fail bad_csv(csv.ParseError { line: header_line, kind: :duplicate_column })
@@ -48,7 +63,7 @@ fn each_row(text: Str, required: [Text], optional: [Text], handle: fn(Row) fails
     fail BadTable { line: header_line, problem: "the header lacks {absent.join(", ")}" }
   }
 
-  while rows.next() catch e { fail bad_csv(e) } {
+  while next_row(edit rows) {
     if rows.row.size != names.size {
       fail bad_csv(csv.ParseError { line: rows.line, kind: :wrong_cell_count })
     }

@@ -39,6 +39,33 @@ expect_exit 2 sh -c '"$PROGRAM" model refs --csv 1<> model'
 cmp refs original
 cmp model copy
 
+# It can aim standard error there too, and then nothing is printed or saved, whatever else is wrong.
+printf 'phi,psi\n1,x\n' > bad
+cp bad bad-copy
+ln -s circle circle
+for arguments in \
+  'model refs -o plot.svg 2>> model' \
+  'model refs --csv >> refs 2>&1' \
+  'model refs -o plot.svg --with-csv 2<> refs' \
+  'model refs -o /dev/stderr 2>> refs' \
+  'model refs 2>> soft' \
+  'model soft 2>> hard' \
+  '/dev/stdin refs < model 2>> model' \
+  'model bad 2>> bad' \
+  'model bad 2>> model' \
+  'missing refs 2>> refs' \
+  'model missing 2>> model' \
+  'circle refs 2>> refs'
+do
+  expect_exit 2 sh -c "\"\$PROGRAM\" $arguments"
+  cmp out /dev/null
+  cmp model copy
+  cmp refs original
+  cmp bad bad-copy
+  [ ! -e plot.svg ]
+  [ ! -e plot.csv ]
+done
+
 # A table may still be typed at the terminal that the result is printed on.
 python3 - <<'END'
 import os, pty, subprocess

@@ -12,6 +12,7 @@ import ./tables
 import ./totals
 
 const standard_output: Path = "/dev/stdout"
+const standard_error: Path = "/dev/stderr"
 
 // An input is never overwritten: nothing is saved until it's known not to be a file that was read.
 claim before io.save_or_print(out, _) {
@@ -37,6 +38,31 @@ claim before io.save_or_print(out, _) {
     }
   }
 }
+
+// Whether the system has been asked if standard error is a file, and then if it's this one, and
+// hasn't said that it is.
+spec fn is_clear_of_messages(input: Path) -> Bool {
+  io.stat(standard_error) called
+    and not io.is_same_file(standard_error, input) returned true
+    and if io.stat(standard_error) returned some(io.Stat { kind: :file, .. }) {
+      io.is_same_file(standard_error, input) called
+    }
+}
+
+spec fn are_inputs_clear_of_messages() -> Bool {
+  any cli.read<Options>(_, _, _, _, _) returned options {
+    is_clear_of_messages(options.model.path()) and is_clear_of_messages(options.references.path())
+  }
+}
+
+// No message is added to an input, apart from one about a wrong option.
+claim before io.print_error(_) { are_inputs_clear_of_messages() }
+claim before io.report(_, _) { are_inputs_clear_of_messages() }
+claim never uses Stderr except [io.print_error, io.report, cli.report]
+claim never uses Log except [io.print_error, io.report, cli.report]
+
+// Nor is anything printed or saved in a run whose messages would be.
+claim before io.save_or_print(_, _) { are_inputs_clear_of_messages() }
 
 // The table is only saved where the system has just said that there's no regular file, or over one
 // that was then read and found to be an earlier result.

@@ -13,7 +13,8 @@
 5. A residue is called an outlier exactly when its mark is outside the shading of its own panel.
 6. Every residue is either plotted once or listed with a reason, and every outlier is named. With
    `--classes`, it's plotted in its own class's panel.
-7. My input files are never overwritten or added to, even by the table that `--with-csv` saves.
+7. My input files are never overwritten or added to, even by the table that `--with-csv` saves, or by
+   a summary, a warning or a message about a file.
 8. I'm warned exactly when the rules for warnings say so, with the right counts, and the picture
    shows each warning whole, in the same words as standard error.
 9. A warning never changes an angle, a region or a verdict.

@@ -25,6 +25,8 @@ The examples are made up, by examples/generate.py. Don't judge a real model by t
 A summary goes to standard error, and then any totals and warnings. The exit code is 0 even if there
 are outliers or warnings, 1 for a mistake in a table, 2 for a wrong option, an unreadable file or an
 output that's one of the inputs or mustn't be replaced, and 3 if a result couldn't be written.
+If standard error is sent to one of the inputs, as with `2>> model.csv`, the exit code is 2, and
+nothing is printed or saved.
 
 ## The picture and the table from one run
 This saves tmp/plot.svg, and then tmp/plot.csv, which holds just what `--csv` would print.
@@ -128,7 +130,10 @@ Each is on standard error and in the picture, and none changes an angle, a regio
 - The shell's `>` empties a file before the command starts, so it can still empty an input. Save
   with `-o`, which refuses one.
 - A file that's read through a pipe isn't known to be an input. So it can still be replaced if `-o`
-  itself names it, or by the table if it's earlier results that are piped in as references.
+  itself names it, or by the table if it's earlier results that are piped in as references. And `>>`
+  or `2>>` can still add to it.
+- A wrong option is reported on standard error even if that's one of the inputs, and `--help` is
+  printed even if standard output is.
 - Without `--classes`, one grid judges every residue, so sound glycines are often named, and a
   proline can pass at angles that its ring can't reach.
 - A proline without omega is taken to be trans, though it may be cis. Its `omega` is empty in the CSV.
@@ -165,8 +170,11 @@ These are proved, for any residues and references once they've been read, and an
   Each input file is read whole, and all the references that were found in it are used.
 - The command saves only the file that `-o` names and, with `--with-csv`, one table.
 - No result is saved over an input, or printed into one, as with `>>`. That rests on asking the
-  system first whether they're the same file. It doesn't cover messages on standard error, another
-  program moving files meanwhile, or the `>` and the pipes under Limits.
+  system first whether they're the same file. It doesn't cover another program moving files
+  meanwhile, or the `>` and the pipes under Limits.
+- No summary, warning or message about a file is printed, and no result is printed or saved, if
+  standard error is a regular file that's one of the inputs. That rests on asking the system too,
+  and the run goes on if it won't say.
 - With `--with-csv`, no run succeeds without saving the table of that run's verdicts. It's saved
   after the file that `-o` names, and never over it. Its name and folder are only tested.
 - If the system says that a regular file has the table's name, that's only replaced once it's been

@@ -2,7 +2,7 @@ stet 55 sha384:26ddffcae810c9e652173bd82c143449b901fbec22662ef3d37be99e9c436ea6b
 
 // All that this program may access. If its code needs more, stet check says what to add.
 limits src/main.stet
-  may read $1, $2, /dev/stdout
+  may read $1, $2, /dev/stdout, /dev/stderr
   // --with-csv saves beside --out, in any folder, and no narrower line can name that file.
   // The claims in src/main.stet say which files are written.
   may edit anything

@@ -32,21 +32,22 @@ claim before io.save_or_print(out, _) {
 }
 
 claim before io.save_or_print(out, _) {
-  if out is none and io.stat(standard_output) returned some(io.Stat { kind: :file, .. }) {
+  if out is none and last io.stat(standard_output) returned some(io.Stat { kind: :file, .. }) {
     every io.read_text(input, _) returned _ {
       io.is_same_file(standard_output, input) returned false
     }
   }
 }
 
-// Whether the system has been asked if standard error is a file, and then if it's this one, and
-// hasn't said that it is.
+// Whether the system has said that standard error is no regular file, or isn't this one, or it has
+// been asked and won't say.
 spec fn is_clear_of_messages(input: Path) -> Bool {
-  io.stat(standard_error) called
-    and not io.is_same_file(standard_error, input) returned true
-    and if io.stat(standard_error) returned some(io.Stat { kind: :file, .. }) {
-      io.is_same_file(standard_error, input) called
-    }
+  (any io.stat(stream) returned found {
+    stream == standard_error and found is not some(io.Stat { kind: :file, .. })
+  })
+    or io.is_same_file(standard_error, input) returned false
+    or io.stat(standard_error) failed
+    or io.is_same_file(standard_error, input) failed
 }
 
 spec fn are_inputs_clear_of_messages() -> Bool {
@@ -134,10 +135,15 @@ fn read_table<T: Owned>(path: Path, name: Str, parse: fn(Str) -> T fails tables.
 }
 
 // A terminal may well be an input too, so only a regular file counts. If the system won't say, the
-// result is still printed.
-fn is_printing_to_a_file() -> Bool {
-  found = io.stat(standard_output) catch _ { return false }
+// stream is still printed to.
+fn is_sent_to_a_file(stream: Path) -> Bool {
+  found = io.stat(stream) catch _ { return false }
   found is some(io.Stat { kind: :file, .. })
+}
+
+// An input that can't be looked at is left to be reported when it's read.
+fn gets_messages(input: cli.File) -> Bool {
+  io.is_same_file(standard_error, input.path()) catch _ { false }
 }
 
 fn would_overwrite(out: Path, other: Path) -> Bool {
@@ -290,7 +296,7 @@ fn run(options: Options) {
       refuse_to_overwrite(table, table.display(), options) catch :write_failed(_) {}
       refuse_to_replace(table) catch :write_failed(_) {}
     }
-  } else if is_printing_to_a_file() {
+  } else if is_sent_to_a_file(standard_output) {
     refuse_to_overwrite(standard_output, "standard output", options)
   }
 
@@ -322,6 +328,11 @@ fn report_error(exit_code: u8, message: Str) -> u8 {
 
 fn main() -> u8 {
   options = cli.read<Options>("rama") catch e { return cli.report(e) }
+  if is_sent_to_a_file(standard_error)
+      and (gets_messages(options.model) or gets_messages(options.references)) {
+    return 2  // Even the reason would damage the input.
+  }
+
   run(options) catch failure {
     return match failure {
       :bad_table(message) => report_error(1, message)

@@ -66,6 +66,10 @@ do
   [ ! -e plot.csv ]
 done
 
+# Any other file still gets the messages, as it does when an input can't be looked at.
+expect_exit 2 "$PROGRAM" circle refs
+expect_text err 'rama: circle: '
+
 # A table may still be typed at the terminal that the result is printed on.
 python3 - <<'END'
 import os, pty, subprocess

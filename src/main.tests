@@ -883,3 +883,32 @@ test "ditto marks don't hide the references between them" with scenarios {
     }
   })
 }
+
+test "a reference on a half gives the same verdicts however it's written" with scenarios {
+  model = """
+    chain,number,name,n_x,n_y,n_z,ca_x,ca_y,ca_z,c_x,c_y,c_z
+    A,1,MET,2.087,-0.913,0.766,3.538,-1.021,0.856,4.155,-1.310,-0.508
+    A,2,ALA,3.497,-2.170,-1.279,3.979,-2.533,-2.606,4.020,-1.320,-3.529
+    A,3,LEU,2.986,-0.489,-3.451,2.902,0.708,-4.279,4.031,1.682,-3.958
+    A,4,SER,4.324,1.837,-2.671,5.382,2.738,-2.229,5.892,3.596,-3.381
+    A,5,THR,4.971,4.064,-4.217,5.326,4.897,-5.360,6.838,4.955,-5.552
+    A,6,VAL,7.497,3.815,-5.370,8.944,3.734,-5.523,9.373,4.125,-6.933
+    """
+  listed = """
+    chain,number,name,phi,psi,status,region,reason
+    A,1,MET,,,not plotted,,"first in its chain, so it has no phi"
+    A,2,ALA,-62.44,-41.56,outlier,,
+    A,3,LEU,-63.47,-41.46,inside,100%,
+    A,4,SER,9.47,40.55,inside,100%,
+    A,5,THR,8.46,40.48,outlier,,
+    A,6,VAL,,,not plotted,,"last in its chain, so it has no psi"
+
+    """
+  pairs = each("296.995,318\n8.995,40\n", "-63.005,-42\n-351.005,-320\n")
+  with_tool(() => {
+    write_file("model", model)
+    write_file("refs", "phi,psi\n{pairs}")
+    result = run_command("model refs --smoothing 0 --shares 100 --csv")
+    expect result.exit_code == 0 and result.stdout == listed
+  })
+}

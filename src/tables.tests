@@ -201,6 +201,47 @@ test "references read back as they were written" (first: Pair, others: List<Pair
 
 expect read_references("phi\tpsi\n300\t180\n") == [Pair { phi: -6000, psi: -18000 }]
 
+type Degrees = Decimal(6)
+type Millionths = Int where -180_000_000 < it < 180_000_000
+
+// Reads an angle as it is, and as it's written a full turn away. Both have to give what exact
+// decimal arithmetic does.
+fn expect_rounded(millionths: Millionths) {
+  exact = Degrees.units(millionths)
+  turned = Degrees.units(millionths - millionths.sign() * 360_000_000)
+  rounded = exact.round(2, :half_up) else panic("an angle is small")
+  angle = if rounded == 180 { -18000 } else { rounded.units / 10_000 }
+  expect read_references("phi,psi\n{exact},{turned}\n") == [Pair { phi: angle, psi: angle }]
+}
+
+test "a reference is rounded by its decimals, and is the same a full turn away" (
+  millionths: Millionths,
+) {
+  expect_rounded(millionths)
+}
+
+test "every half is rounded away from zero, and its neighbors to the nearer side" {
+  offset = each(4999, 5000, 5001)
+  for hundredths in -18000..18000 { expect_rounded(hundredths * 10_000 + offset) }
+}
+
+test "a reference's rounding doesn't depend on how it's spelled" {
+  (written, angle) = each(
+    ("1.005", 101),
+    ("-358.995", 101),
+    ("+1005e-3", 101),
+    ("2.96995E2", -6301),
+    ("1.004999999999", 100),
+    ("-358.995000000001", 100),
+    ("-180", -18000),
+    ("359.999999", 0),
+  )
+  pair = Pair { phi: angle, psi: angle }
+  expect read_references("phi,psi\n{written},{written}\n") == [pair]
+  expect read_class_references("phi,psi,class\n{written},{written},general\n")
+    == [Reference { class: :general, pair }]
+}
+
 test "a mistake in the references is reported with its line" {
   expect reference_problem("phi,psi\n") == "1: no angles follow the header"
   expect reference_problem("-60,-45\n") == "1: the header lacks phi, psi"

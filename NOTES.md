@@ -26,10 +26,11 @@
 13. Without `--with-csv`, no second file is written.
 14. `--with-csv` never saves its table over coordinates, even if they were read through a pipe.
 15. No row of an accepted table is hidden inside another.
+16. References written 360° apart give the same results.
 
 ## Other rules
-- Angles are rounded to 0.01° before they're printed, drawn or judged. 180° is written as -180°, and
-  is drawn on the left or bottom edge.
+- Twists are rounded to 0.01° as references are, before they're printed, drawn or judged. 180° is
+  written as -180°, and is drawn on the left or bottom edge.
 - A point on the line between two cells belongs to the one on its right, or above it.
 - A share counts the reference pairs themselves, and not the volume under the smoothed density.
 - Cells of equal density are shaded together, so a region may hold more than its share. The legend

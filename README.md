@@ -64,9 +64,13 @@ chain breaks where `chain` changes, where an atom is missing, and where two atom
 bonded aren't 1 to 2 Å apart. A residue needs only its own three atoms, the C before them and the N
 after them, so a missing CA doesn't cost its neighbors their angles.
 
-**The references** are in degrees, from -180 to 180 or from 0 to below 360. The default options need
-about ten thousand or more. With fewer, or with less smoothing, more ordinary residues are called
-outliers than the largest share suggests, and with only a handful the regions shrink to specks.
+**The references** are in degrees, from -180 to 180 or from 0 to below 360. Each is brought into
+the range from -180 to 180, and then rounded to 0.01°, with halves away from zero. So -63.005 and
+296.995 are both -63.01°. That's exact for up to twelve decimals.
+
+The default options need about ten thousand references or more. With fewer, or with less smoothing,
+more ordinary residues are called outliers than the largest share suggests, and with only a handful
+the regions shrink to specks.
 A row whose phi and psi are both empty is skipped, so the results of `--csv` can be references.
 
     phi,psi
@@ -185,6 +189,8 @@ The proofs stop at the verdicts, the cells and the list of warnings, so all that
 as text is only tested:
 - Reading the tables and the options, and that no row is hidden inside another. test/largest.py
   checks that no row is lost among a million residues and ten million references.
+- That references written 360° apart are read as one angle, which is tried for every half. It's
+  proved only from the point where an angle has become a whole number of trillionths of a degree.
 - The picture, which the tests read back by its own axis labels and legend. Each residue is drawn
   once at its angles or listed with its reason, each outlier is named, each place has the color of
   the smallest share that holds it, and a mark is red just when it's off the shading. test/large.py

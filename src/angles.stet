@@ -23,9 +23,28 @@ pub fn wrap(hundredths: Int) -> Angle {
   if turned < half_turn { turned } else { turned - full_turn }
 }
 
+// A float may be on either side of a half such as 1.005. But below a full turn it's within a tenth
+// of a trillionth of a degree, so whole trillionths give back up to twelve decimals as written.
+const trillionths_per_degree = 1_000_000_000_000
+const per_hundredth = trillionths_per_degree / per_degree
+
+// Brings an angle into the range from -180 to 180 degrees, and only then rounds it, with halves
+// away from zero, so that its sign doesn't depend on how it was written.
+fn from_trillionths(trillionths: Int) -> Angle {
+  half = half_turn * per_hundredth
+  turned = trillionths.floor_mod(2 * half)
+  in_range = if turned < half { turned } else { turned - 2 * half }
+  wrap(in_range.sign() * ((in_range.abs() + per_hundredth / 2) / per_hundredth))
+}
+
+pub proof fn a_full_turn_changes_nothing(first: Int, second: Int) {
+  require second - first == 360 * trillionths_per_degree
+  claim from_trillionths(first) == from_trillionths(second)
+}
+
 pub fn from_degrees(degrees: F64) -> Angle {
-  hundredths = (degrees * F64(per_degree)).round().to_int() else panic("callers check the range")
-  wrap(hundredths)
+  trillionths = (degrees * F64(trillionths_per_degree)).round().to_int()
+  from_trillionths(trillionths else panic("callers check the range"))
 }
 
 pub fn to_degrees(angle: Angle) -> F64 { F64(angle) / F64(per_degree) }

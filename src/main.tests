@@ -912,3 +912,33 @@ test "a reference on a half gives the same verdicts however it's written" with s
     expect result.exit_code == 0 and result.stdout == listed
   })
 }
+
+test "a damaged coordinate is a break of more than a million angstroms" with scenarios {
+  model = """
+    chain,number,name,n_x,n_y,n_z,ca_x,ca_y,ca_z,c_x,c_y,c_z
+    A,1,MET,2.087,-0.913,0.766,3.538,-1.021,0.856,4.155,-1.310,-0.508
+    A,2,ALA,3.497,-2.170,-1.279,3.979,-2.533,-2.606,3.962,-1.333,-3.547
+    A,3,LEU,1e200,-0.583,-3.520,2.721,0.593,-4.370,3.735,1.669,-3.999
+    A,4,SER,3.883,1.914,-2.701,4.820,2.919,-2.213,5.794,2.320,-1.203
+    A,5,THR,7.072,2.650,-1.355,8.105,2.146,-0.457,7.907,2.671,0.961
+    A,6,VAL,7.630,3.965,1.075,7.418,2000000.000,2.374,6.172,4.039,3.057
+    A,7,LYS,5.090,3.917,2.295,3.834,3.401,2.825,4.003,1.983,3.360
+    """
+  listed = """
+    chain,number,name,phi,psi,status,region,reason
+    A,1,MET,,,not plotted,,"first in its chain, so it has no phi"
+    A,2,ALA,,,not plotted,,chain break: its C and the next N are more than a million Å apart
+    A,3,LEU,,,not plotted,,chain break: its N and CA are more than a million Å apart
+    A,4,SER,-125.03,134.99,inside,100%,
+    A,5,THR,-64.98,-44.99,inside,100%,
+    A,6,VAL,,,not plotted,,chain break: its N and CA are more than a million Å apart
+    A,7,LYS,,,not plotted,,"last in its chain, so it has no psi"
+
+    """
+  with_tool(() => {
+    write_file("model", model.replace("1e200", each("1e200", "1e100")))
+    write_file("refs", helix_and_sheet)
+    result = run_command("model refs {one_region} --csv")
+    expect result.exit_code == 0 and result.stdout == listed
+  })
+}

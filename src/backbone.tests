@@ -119,6 +119,33 @@ test "an atom far from the rest of its residue is a break" {
   expect measure(model, 1) is :unusable(:broken(:n_to_ca, _))
 }
 
+type PowerOfTen = Int where 0 <= it <= 307
+
+test "a break of any size is shown with its length, or as more than a million angstroms" (
+  digits: Millionths,
+  power: PowerOfTen,
+) {
+  bond = each(Bond.all)
+  length = (3.0 + F64(digits) * 1e-5) * F64(10).powi(each(power, power % 8))
+  reason = outcomes(chain_with_bond(bond, length))[1]
+  shown = reason.trim_prefix("chain break: {bond.atoms} are ").trim_suffix(" Å apart")
+  if length > 1e6 {
+    expect shown == "more than a million"
+  } else {
+    expect shown.to_float() is some(number) and (number - length).abs() < 0.00501
+  }
+}
+
+test "a million angstroms is the longest length that's shown" {
+  (from, to, shown) = each(
+    (0.0, 1e6, "1000000.00"),
+    (0.0, 1_000_000.001, "more than a million"),
+    (-F64.max_value(), F64.max_value(), "more than a million"),
+  )
+  expect fault_in(:after, vec3(from, from, 0.0), vec3(to, from, 0.0))?.text()
+    == "chain break: its C and the next N are {shown} Å apart"
+}
+
 test "a straight chain has no twists" {
   var model = helix_of(3)
   for at, edit residue in model {

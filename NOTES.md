@@ -39,7 +39,7 @@
   Where the chain changes, the reason is that the neighbor is in another chain.
 - A jump in the numbering isn't a break. The atoms decide.
 - A refused length that would round to 2.00 Å is printed as 2.01, and one that would round to 1.00 Å
-  as 0.99.
+  as 0.99. One above 1,000,000 Å is given as "more than a million Å".
 - A residue with only one of its two angles isn't plotted, and neither angle is reported. If it has
   several faults, one is given.
 - A twist is undefined if three of its atoms are within about 1° of a straight line.

@@ -200,7 +200,7 @@ as text is only tested:
 - The totals' counts, words and rounding.
 - The warnings' words and rounded percentage, and that standard error and the picture both give each
   one whole.
-- That a refused bond is never shown with a length from 1.00 to 2.00 Å.
+- That a refused bond is never shown with a length from 1.00 to 2.00 Å, or above a million.
 - The CSV, which has to agree with the picture, and the placing of the labels.
 - The exit codes, and that what's printed or saved by `-o` is the picture, or the table with `--csv`.
 - That `--with-csv` saves, byte for byte, what two separate runs would, and that a wrong option or a

@@ -44,6 +44,8 @@ pub fn Reason.text(self) -> Text {
     :next_in_other_chain => "the next residue is in another chain"
     :previous_lacks_c => "the previous residue is missing C"
     :next_lacks_n => "the next residue is missing N"
+    :broken(bond, length) if length > 1e6 =>
+      "chain break: {bond.atoms} are more than a million Å apart"
     :broken(bond, length) => {
       // The length is kept a hundredth clear of its limit, so it can't round to one that's allowed.
       (problem, shown) = if length < shortest_bond {

@@ -125,6 +125,15 @@ ln -s earlier linked.csv
 expect_exit 0 "$PROGRAM" model refs -o linked.svg --with-csv
 cmp earlier there/both.csv
 
+# Coordinates that appear during a run are kept too. The long title makes the picture fill the pipe,
+# so the run waits there until they're in place.
+mkfifo late.svg
+timeout 60 sh -c 'exec < late.svg; cp model late.csv; cat > /dev/null' &
+expect_exit 2 "$PROGRAM" model refs -o late.svg --with-csv --title "$(printf '%0100000d' 0)"
+wait
+expect_text err "rama: late.csv isn't an earlier result, so it won't be replaced"
+cmp late.csv model
+
 # The picture stays if the table is a pipe or can't be looked at, or if a link either way makes them
 # one file.
 mkfifo pipe.csv

@@ -40,6 +40,8 @@ It replaces a file only if that's empty, or is an earlier result: one whose firs
 header that `--csv` prints, with or without `--classes`. Any other file is kept, even through a link,
 and so is an input, or a file that can't be read. So with the model in model.csv,
 `-o model.svg --with-csv` is refused with exit code 2, even if the model is read through a pipe.
+The header has to match byte for byte. A result that a spreadsheet has saved again, with CR LF or a
+byte-order mark, may hold your own edits, so it's kept.
 
 That saves neither file, and nor does a wrong option or a mistake in an input. If the table can't be
 written, as when a folder or a pipe has its name, the new picture stays, and any table beside it may

@@ -13,15 +13,17 @@ const crambin = """
   A,5,PRO,9.561,9.108,13.563,9.448,9.034,15.012,9.288,7.670,15.606
   """
 
-const references = "phi,psi\n-105,145\n-105,145\n-115,155\n"
-const summary = """
+const crambin_references = "phi,psi\n-105,145\n-105,145\n-115,155\n"
+
+// What the command says of them with `--bins 36`.
+const crambin_messages = """
   5 residues: 3 plotted, including 1 outlier, and 2 not plotted
   Warning: the 90% region holds every reference, so there are too few of them, too little smoothing or too few bins to place its edge
 
   """
 
 // These angles were checked by a separate calculation, with the arccosine formula.
-const table = """
+const crambin_listing = """
   chain,number,name,phi,psi,status,region,reason
   A,1,THR,,,not plotted,,"first in its chain, so it has no phi"
   A,2,THR,-107.83,144.35,inside,50%,
@@ -31,21 +33,47 @@ const table = """
 
   """
 
-fn with_tool(scene: fn()) {
-  scenarios.run(main, autostart: false, files: [("model", crambin), ("refs", references)], scene)
+// Runs the scene on a machine that has just these files.
+fn with_files(files: [(Str, [u8])], scene: fn()) {
+  scenarios.run(main, autostart: false, files: files, scene)
+}
+
+// The inputs are the files "model" and "refs".
+fn with_inputs(model: Str, references: Str, scene: fn()) {
+  with_files([("model", model), ("refs", references)], scene)
+}
+
+fn with_crambin(scene: fn()) { with_inputs(crambin, crambin_references, scene) }
+
+// With these options, each reference counts only in its own cell, so verdicts can be found by hand.
+fn unsmoothed(bins: Int, shares: Str) -> Text { "--smoothing 0 --bins {bins} --shares {shares}" }
+
+// Makes the listing and then the picture, and returns the first run. Both have to succeed with the
+// same messages, and the picture has to show them all in order, with the warnings below the plot.
+fn list_and_draw(options: Str) -> CommandResult {
+  listed = run_command("model refs --csv {options}")
+  drawn = run_command("model refs {options}")
+  expect listed.exit_code == 0 and drawn.exit_code == 0 and drawn.stderr == listed.stderr
+
+  seen = Picture(drawn.stdout)
+  notes = seen.tags.filter(tag => tag.get("class") == "note" and tag.group is "" | "lists")
+  expect notes.map(note => "{note.text}\n").join("") == listed.stderr
+  expect seen.warnings() == notes.filter(note => note.text.starts_with("Warning"))
+  listed
 }
 
 test "a real protein's angles are printed or saved" with scenarios {
-  with_tool(() => {
+  with_crambin(() => {
     expect run_command("model refs --bins 36 --csv")
-      == CommandResult { stdout: table, stderr: summary }
-    expect run_command("model refs --bins 36 --csv -o out") == CommandResult { stderr: summary }
-    expect read_file("out") == table
+      == CommandResult { stdout: crambin_listing, stderr: crambin_messages }
+    expect run_command("model refs --bins 36 --csv -o out")
+      == CommandResult { stderr: crambin_messages }
+    expect read_file("out") == crambin_listing
   })
 }
 
 test "the shares and the smoothing decide who's an outlier" with scenarios {
-  with_tool(() => {
+  with_crambin(() => {
     expect run_command("model refs --bins 36 --shares 60").stderr.contains("2 outliers")
     expect run_command("model refs --bins 36 --shares 99.95,1 --csv").stdout.contains(",99.95%,")
     expect run_command("model refs --bins 36 --smoothing 0").stderr.contains("1 outlier")
@@ -64,7 +92,7 @@ test "an option that's out of range is refused" with scenarios {
     "--smoothing 181",
     "--smoothing nan",
   )
-  with_tool(() => {
+  with_crambin(() => {
     result = run_command("model refs {option}")
     expect result.exit_code == 2 and result.stdout == ""
     expect result.stderr.contains(option.cut(' ').0)
@@ -72,7 +100,7 @@ test "an option that's out of range is refused" with scenarios {
 }
 
 test "each kind of failure has its own exit code" with scenarios {
-  with_tool(() => {
+  with_crambin(() => {
     write_file("bad", "phi,psi\n1,2\n3,x\n")
     expect run_command("model bad")
       == CommandResult { exit_code: 1, stderr: "rama: bad:3: psi isn't a number\n" }
@@ -83,24 +111,24 @@ test "each kind of failure has its own exit code" with scenarios {
 }
 
 test "an input is never overwritten" with scenarios {
-  with_tool(() => {
+  with_crambin(() => {
     expect run_command("model refs -o {each("model", "./refs")}")
       == CommandResult { exit_code: 2, stderr: "rama: --out is one of the input files\n" }
-    expect read_file("model") == crambin and read_file("refs") == references
+    expect read_file("model") == crambin and read_file("refs") == crambin_references
   })
 }
 
 test "whatever fails, the saved file is the old one or the new one" with scenarios {
-  with_tool(() => {
+  with_crambin(() => {
     write_file("out", "an earlier result")
     check_all_or_nothing("model refs --bins 12 -o out")
   })
 }
 
 test "the result is a picture unless a table is asked for" with scenarios {
-  with_tool(() => {
+  with_crambin(() => {
     result = run_command("model refs --bins 36 --title 'Crambin & co'")
-    expect result.exit_code == 0 and result.stderr == summary
+    expect result.exit_code == 0 and result.stderr == crambin_messages
     expect result.stdout.starts_with("<svg ") and result.stdout.ends_with("</svg>\n")
     expect result.stdout.contains(">Crambin &amp; co<")
     expect result.stdout.contains(">Warning: the 90% region")
@@ -116,9 +144,7 @@ const golden_plot: Str = embed "golden/plot.svg"
 const golden_table: Str = embed "golden/table.csv"
 
 test "a model with every kind of fault gives the known picture and table" with scenarios {
-  with_tool(() => {
-    write_file("model", golden_model)
-    write_file("refs", golden_references)
+  with_inputs(golden_model, golden_references, () => {
     command = "model refs --bins 10 --smoothing 25 --shares 40,65,90"
     expect run_command(command).stdout == golden_plot
     expect run_command("{command} --csv").stdout == golden_table
@@ -126,7 +152,7 @@ test "a model with every kind of fault gives the known picture and table" with s
 }
 
 // The angles of the middle three are about (-63, -42), (-120, 135) and (60, 40).
-const peptide = """
+const helix_sheet_and_left_handed = """
   chain,number,name,n_x,n_y,n_z,ca_x,ca_y,ca_z,c_x,c_y,c_z
   A,1,MET,2.087,-0.913,0.766,3.538,-1.021,0.856,4.155,-1.310,-0.508
   A,2,ALA,3.497,-2.170,-1.279,3.979,-2.533,-2.606,4.008,-1.323,-3.533
@@ -135,14 +161,10 @@ const peptide = """
   A,5,LYS,4.971,3.171,-1.437,5.479,2.887,-0.100,6.015,4.151,0.565
   """
 
-// Runs the command on the peptide, with references that are separated by spaces. Just these
-// warnings have to follow the summary, and the picture has to show the same ones.
+// Judges that model by references that are separated by spaces. Just these warnings have to follow
+// the summary.
 fn expect_warned(pairs: Str, options: Str, verdicts: [Text; 3], warnings: [Text]) {
-  write_file("model", peptide)
-  write_file("refs", "phi,psi\n" + pairs.replace(" ", "\n"))
-  listed = run_command("model refs --csv {options}")
-  expect listed.exit_code == 0
-  expect listed.stdout == """
+  listed = """
     chain,number,name,phi,psi,status,region,reason
     A,1,MET,,,not plotted,,"first in its chain, so it has no phi"
     A,2,ALA,-62.96,-42.00,{verdicts[0]},
@@ -151,12 +173,12 @@ fn expect_warned(pairs: Str, options: Str, verdicts: [Text; 3], warnings: [Text]
     A,5,LYS,,,not plotted,,"last in its chain, so it has no psi"
 
     """
-  lines = listed.stderr.lines().map(line => "{line}")
-  expect lines[0].starts_with("5 residues: ") and lines[1..] == warnings
-
-  drawn = run_command("model refs {options}")
-  expect drawn.exit_code == 0 and drawn.stderr == listed.stderr
-  expect Picture(drawn.stdout).warnings().map(line => line.text) == warnings
+  with_inputs(helix_sheet_and_left_handed, "phi,psi\n" + pairs.replace(" ", "\n"), () => {
+    result = list_and_draw(options)
+    expect result.stdout == listed
+    lines = result.stderr.lines().map(line => "{line}")
+    expect lines[0].starts_with("5 residues: ") and lines[1..] == warnings
+  })
 }
 
 const radians_warning =
@@ -165,22 +187,18 @@ const radians_warning =
 const edge_warning = "Warning: the 50% region holds every reference, so there are too few of them, too little smoothing or too few bins to place its edge"
 
 test "references in radians are warned of, and aren't converted" with scenarios {
-  with_tool(() => {
-    pairs = "-1.10,-0.73 -1.05,-0.79 -2.09,2.36 1.05,0.70 5.20,6.28"
-    outliers: [Text; 3] = ["outlier,", "outlier,", "outlier,"]
-    expect_warned(pairs, "--shares 50", outliers, [radians_warning])
-    expect_warned("6.304,355", "--shares 50 --bins 36", outliers, [radians_warning, edge_warning])
-  })
+  pairs = "-1.10,-0.73 -1.05,-0.79 -2.09,2.36 1.05,0.70 5.20,6.28"
+  outliers: [Text; 3] = ["outlier,", "outlier,", "outlier,"]
+  expect_warned(pairs, "--shares 50", outliers, [radians_warning])
+  expect_warned("6.304,355", "--shares 50 --bins 36", outliers, [radians_warning, edge_warning])
 }
 
 test "with no smoothing, the warning names the smoothing as a cause" with scenarios {
-  with_tool(
-    () => expect_warned(
-      "-63,-42 -120,135 60,40 60,-120",
-      "--shares 50 --smoothing 0",
-      ["inside,50%", "outlier,", "inside,50%"],
-      [edge_warning],
-    )
+  expect_warned(
+    "-63,-42 -120,135 60,40 60,-120",
+    "--shares 50 --smoothing 0",
+    ["inside,50%", "outlier,", "inside,50%"],
+    [edge_warning],
   )
 }
 
@@ -189,25 +207,21 @@ fn sparse_warning(percent: Str, counts: Str) -> Text {
 }
 
 test "references are warned of if too many are outliers by the others alone" with scenarios {
-  options = "--shares 50,90 --smoothing 0 --bins 4"
+  options = unsmoothed(bins: 4, shares: "50,90")
   verdicts: [Text; 3] = ["inside,50%", "inside,90%", "outlier,"]
-  with_tool(() => {
-    too_many = "-63,-42 ".repeat(15) + "-120,135 ".repeat(3) + "60,40 60,40"
-    expect_warned(too_many, options, verdicts, [sparse_warning("25.00%", "5 of 20")])
+  too_many = "-63,-42 ".repeat(15) + "-120,135 ".repeat(3) + "60,40 60,40"
+  expect_warned(too_many, options, verdicts, [sparse_warning("25.00%", "5 of 20")])
 
-    just_twice = "-63,-42 ".repeat(16) + "-120,135 -120,135 60,40 60,-120"
-    expect_warned(just_twice, options, verdicts, [])
-  })
+  just_twice = "-63,-42 ".repeat(16) + "-120,135 -120,135 60,40 60,-120"
+  expect_warned(just_twice, options, verdicts, [])
 }
 
 test "three references are too few for --shares 100" with scenarios {
-  with_tool(
-    () => expect_warned(
-      "-63,-42 -120,135 60,40",
-      "--shares 100",
-      ["inside,100%", "outlier,", "inside,100%"],
-      [sparse_warning("100.00%", "3 of 3")],
-    )
+  expect_warned(
+    "-63,-42 -120,135 60,40",
+    "--shares 100",
+    ["inside,100%", "outlier,", "inside,100%"],
+    [sparse_warning("100.00%", "3 of 3")],
   )
 }
 
@@ -215,9 +229,7 @@ test "the others count across the edges when a reference is judged" with scenari
   pairs = "-63,-42 -60,-45 -66,-40 -62,-38 -58,-41 -65,-46 "
     + "178,178 -178,179 179,-178 -179,-179 177,-179 -120,135 -117,138 -123,131 60,40"
   verdicts: [Text; 3] = ["inside,90%", "inside,90%", "outlier,"]
-  with_tool(() => {
-    expect_warned(pairs, "--shares 90", verdicts, [sparse_warning("26.67%", "4 of 15")])
-  })
+  expect_warned(pairs, "--shares 90", verdicts, [sparse_warning("26.67%", "4 of 15")])
 }
 
 test "bonds that are only just refused are listed with lengths that are refused" with scenarios {
@@ -240,10 +252,10 @@ test "bonds that are only just refused are listed with lengths that are refused"
     A,6,ALA,,,not plotted,,"last in its chain, so it has no psi"
 
     """
-  with_tool(() => {
-    write_file("model", model)
-    write_file("refs", "phi,psi\n" + "-63,-42\n".repeat(16) + "-120,135\n-120,135\n60,40\n60,-120")
-    expect run_command("model refs --csv --shares 50,90 --smoothing 0 --bins 4") == CommandResult {
+  references = "phi,psi\n" + "-63,-42\n".repeat(16) + "-120,135\n-120,135\n60,40\n60,-120"
+  options = unsmoothed(bins: 4, shares: "50,90")
+  with_inputs(model, references, () => {
+    expect run_command("model refs --csv {options}") == CommandResult {
       stdout: listed,
       stderr: "6 residues: 0 plotted, including 0 outliers, and 6 not plotted\n",
     }
@@ -274,10 +286,8 @@ const earlier_results = """
   """
 
 test "earlier results serve as references, and their classes are ignored" with scenarios {
-  with_tool(() => {
-    write_file("model", with_glycines)
-    write_file("refs", earlier_results.replace("glycine", "coil"))
-    result = run_command("model refs --csv --shares 80 --smoothing 0 --bins 4")
+  with_inputs(with_glycines, earlier_results.replace("glycine", "coil"), () => {
+    result = run_command("model refs --csv {unsmoothed(bins: 4, shares: "80")}")
     expect result.exit_code == 0
     expect result.stdout == """
       chain,number,name,phi,psi,status,region,reason
@@ -292,20 +302,6 @@ test "earlier results serve as references, and their classes are ignored" with s
   })
 }
 
-// Makes the table. The picture has to show every line that goes to standard error, in order.
-fn run_by_class(model: Str, class_references: Str, options: Str) -> CommandResult {
-  write_file("model", model)
-  write_file("refs", class_references)
-  listed = run_command("model refs --classes --csv {options}")
-  drawn = run_command("model refs --classes {options}")
-  expect listed.exit_code == 0 and drawn.exit_code == 0 and drawn.stderr == listed.stderr
-
-  notes = Picture(drawn.stdout).tags
-    .filter(tag => tag.get("class") == "note" and tag.group is "" | "lists")
-  expect notes.map(note => "{note.text}\n").join("") == listed.stderr
-  listed
-}
-
 fn twenty_references(class: Str, commonest: Str, common: Str) -> Text {
   counts = [(commonest, 10), (common, 7), ("-120,-120", 2), ("120,-120", 1)]
   counts.map(((pair, count)) => "{pair},{class}\n".repeat(count)).join("")
@@ -318,8 +314,6 @@ const six_classes: Text = "phi,psi,class\n"
   + twenty_references("pre-proline", "-65,145", "-120,135")
   + twenty_references("trans-proline", "-65,145", "-63,-42")
   + twenty_references("cis-proline", "-65,145", "-95,5")
-
-const coarse = "--shares 50,90 --smoothing 0 --bins 4"
 
 test "each of the six classes is judged by its own references" with scenarios {
   model = """
@@ -355,8 +349,8 @@ test "each of the six classes is judged by its own references" with scenarios {
     A,13,ALA,,,not plotted,,"last in its chain, so it has no psi",,
 
     """
-  with_tool(() => {
-    result = run_by_class(model, six_classes, coarse)
+  with_inputs(model, six_classes, () => {
+    result = list_and_draw("--classes {unsmoothed(bins: 4, shares: "50,90")}")
     expect result.stdout == listed
     expect result.stderr.contains("\nWithin 90%: 72.73% of the plotted residues (8 of 11)\n")
   })
@@ -393,8 +387,8 @@ test "a residue takes the first class that fits, in any letter case" with scenar
 
     """
   respelled = six_classes.replace("glycine", "Glycine").replace("ile-val", " ILE-VAL ")
-  with_tool(() => {
-    result = run_by_class(model, respelled, coarse)
+  with_inputs(model, respelled, () => {
+    result = list_and_draw("--classes {unsmoothed(bins: 4, shares: "50,90")}")
     expect result.stdout == listed
     expect result.stderr.contains("\nOutliers: 0.00% of the plotted residues (0 of 9)\n")
   })
@@ -428,8 +422,8 @@ test "a proline is trans from 90 degrees on, and without omega" with scenarios {
     A,10,ALA,,,not plotted,,"last in its chain, so it has no psi",,
 
     """
-  with_tool(() => {
-    result = run_by_class(model, six_classes, coarse)
+  with_inputs(model, six_classes, () => {
+    result = list_and_draw("--classes {unsmoothed(bins: 4, shares: "50,90")}")
     expect result.stdout == listed
     expect result.stderr.contains("\nOutliers: 33.33% of the plotted residues (2 of 6)\n")
   })
@@ -466,8 +460,8 @@ test "a residue whose class has no references keeps its angles" with scenarios {
     + "-70,-30,general\n90,-178,glycine\n".repeat(3)
     + "-55,-50,general\n75,168,glycine\n".repeat(2)
     + "-90,0,general\n120,140,glycine\n"
-  with_tool(() => {
-    result = run_by_class(model, two_classes, "--shares 50,90")
+  with_inputs(model, two_classes, () => {
+    result = list_and_draw("--classes --shares 50,90")
     expect result.stdout == listed
     expect result.stderr.contains("\nWithin 90%: 50.00% of the plotted residues (2 of 4)\n")
   })
@@ -484,8 +478,8 @@ test "earlier results serve as references for their classes" with scenarios {
     A,6,ALA,,,not plotted,,"last in its chain, so it has no psi",,
 
     """
-  with_tool(() => {
-    result = run_by_class(with_glycines, earlier_results, "--shares 80 --smoothing 0 --bins 4")
+  with_inputs(with_glycines, earlier_results, () => {
+    result = list_and_draw("--classes {unsmoothed(bins: 4, shares: "80")}")
     expect result.stdout == listed
     expect result.stderr == """
       6 residues: 4 plotted, including 2 outliers, and 2 not plotted
@@ -503,9 +497,7 @@ test "with --classes, references without a known class are refused" with scenari
     ("phi,psi,class\n-63,-42,general\n,,\n-65,145,proline\n", "refs:4: class must be one of "),
     ("phi,psi\n-63,-42\n", "refs:1: the header lacks class\n"),
   )
-  with_tool(() => {
-    write_file("model", with_glycines)
-    write_file("refs", text)
+  with_inputs(with_glycines, text, () => {
     result = run_command("model refs --csv --classes")
     expect result.exit_code == 1 and result.stdout == ""
     expect result.stderr.starts_with("rama: {message}")
@@ -533,8 +525,7 @@ const next_round = """
   A,6,LYS,1.842,4.256,-10.231,2.091,5.692,-10.183,0.934,6.430,-9.518
   """
 
-const four_references: Text = "phi,psi\n" + "-65.00,-45.00\n".repeat(3) + "-125.00,135.00\n"
-const unsmoothed = "--bins 36 --smoothing 0 --shares 50,100"
+const mostly_helix: Text = "phi,psi\n" + "-65.00,-45.00\n".repeat(3) + "-125.00,135.00\n"
 
 test "the table that's saved beside a picture serves as references" with scenarios {
   first_listed = """
@@ -561,15 +552,14 @@ test "the table that's saved beside a picture serves as references" with scenari
     ("plot.svg", "plot.csv", "next", next_listed),
     ("round3.2", "round3.2.csv", "model", first_listed),
   )
-  with_tool(() => {
-    write_file("model", first_round)
+  options = unsmoothed(bins: 36, shares: "50,100")
+  with_inputs(first_round, mostly_helix, () => {
     write_file("next", next_round)
-    write_file("refs", four_references)
-    both = run_command("model refs {unsmoothed} -o {out} --with-csv")
+    both = run_command("model refs {options} -o {out} --with-csv")
     expect both.exit_code == 0 and both.stdout == ""
     expect both.stderr.contains("6 residues: 4 plotted, including 1 outlier, and 2 not plotted")
 
-    again = run_command("{judged} {beside} {unsmoothed} --csv")
+    again = run_command("{judged} {beside} {options} --csv")
     expect again.exit_code == 0 and again.stdout == listed
   })
 }
@@ -613,25 +603,23 @@ test "a table with classes replaces the one from an earlier round" with scenario
     A,7,LYS,,,not plotted,,"last in its chain, so it has no psi",,
 
     """
-  with_tool(() => {
-    write_file("model", model)
+  options = unsmoothed(bins: 36, shares: "50,100")
+  with_inputs(model, class_references, () => {
     write_file("next", next)
-    write_file("refs", class_references)
-    write_file("out/Round3.csv", table)
-    both = run_command("model refs {unsmoothed} --classes -o out/Round3.SVG --with-csv")
+    write_file("out/Round3.csv", crambin_listing)
+    both = run_command("model refs {options} --classes -o out/Round3.SVG --with-csv")
     expect both.exit_code == 0 and both.stdout == ""
     expect both.stderr.contains("6 residues: 3 plotted, including 1 outlier, and 3 not plotted")
 
-    again = run_command("next out/Round3.csv {unsmoothed} --classes --csv")
+    again = run_command("next out/Round3.csv {options} --classes --csv")
     expect again.exit_code == 0 and again.stdout == listed
   })
 }
 
 test "--with-csv saves what two runs would have made, and reports once" with scenarios {
-  command = "model refs {each("", "--classes")} {each(coarse, "--bins 12 --title Refined")}"
-  with_tool(() => {
-    write_file("model", with_glycines)
-    write_file("refs", earlier_results)
+  options = each(unsmoothed(bins: 4, shares: "50,90"), "--bins 12 --title Refined")
+  command = "model refs {each("", "--classes")} {options}"
+  with_inputs(with_glycines, earlier_results, () => {
     drawn = run_command("{command} -o alone.svg")
     expect drawn.exit_code == 0 and read_file("alone.csv") is none
 
@@ -656,11 +644,11 @@ test "only a final .svg is changed in the table's name" with scenarios {
     ("All.svg/.SVG", "All.svg/.csv"),
     ("All.svg/1.8 Å.svg", "All.svg/1.8 Å.csv"),
   )
-  with_tool(() => {
+  with_crambin(() => {
     write_file(beside, earlier_results)
     expect run_command("model refs --bins 36 -o '{out}' --with-csv").exit_code == 0
     expect read_file(out) is some(saved) and saved.starts_with("<svg ")
-    expect read_file(beside) == table
+    expect read_file(beside) == crambin_listing
   })
 }
 
@@ -672,7 +660,7 @@ test "a wrong option or a mistake in an input saves neither file" with scenarios
     ("model refs --bins 0 -o plot.svg", 2, "--bins"),
     ("model refs --classes -o plot.svg", 1, "refs:1: the header lacks class"),
   )
-  with_tool(() => {
+  with_crambin(() => {
     result = run_command("{arguments} --with-csv")
     expect result.exit_code == exit_code and result.stdout == ""
     expect result.stderr.starts_with("rama: {message}")
@@ -682,18 +670,16 @@ test "a wrong option or a mistake in an input saves neither file" with scenarios
 
 test "if the table would overwrite an input, neither file is saved" with scenarios {
   name = each("model", "./refs")
-  with_tool(() => {
-    write_file("model.csv", crambin)
-    write_file("refs.csv", references)
+  with_files([("model.csv", crambin), ("refs.csv", crambin_references)], () => {
     expect run_command("model.csv refs.csv -o {name}.svg --with-csv")
       == CommandResult { exit_code: 2, stderr: "rama: {name}.csv is one of the input files\n" }
-    expect read_file("model.csv") == crambin and read_file("refs.csv") == references
+    expect read_file("model.csv") == crambin and read_file("refs.csv") == crambin_references
     expect read_file("{name}.svg") is none
   })
 }
 
 test "a file that can't be written stops the run, and a saved picture stays" with scenarios {
-  with_tool(() => {
+  with_crambin(() => {
     write_file("first.svg/file", "")
     expect run_command("model refs --bins 36 -o first.svg --with-csv")
       == CommandResult { exit_code: 3, stderr: "rama: first.svg: it's a folder\n" }
@@ -707,7 +693,7 @@ test "a file that can't be written stops the run, and a saved picture stays" wit
 }
 
 test "whatever fails, each file is whole, and the table is never the newer" with scenarios {
-  with_tool(() => {
+  with_crambin(() => {
     command = "model refs --bins 36"
     drawn = run_command(command).stdout
     write_file("plot.svg", "earlier")
@@ -715,7 +701,7 @@ test "whatever fails, each file is whole, and the table is never the newer" with
     result = simulate(() => run_command("{command} -o plot.svg --with-csv"))
 
     is_picture_new = read_file("plot.svg") == drawn
-    is_table_new = read_file("plot.csv") == table
+    is_table_new = read_file("plot.csv") == crambin_listing
     expect is_picture_new or read_file("plot.svg") == "earlier"
     expect is_table_new or read_file("plot.csv") == earlier_results
     if is_table_new { expect is_picture_new }
@@ -723,7 +709,8 @@ test "whatever fails, each file is whole, and the table is never the newer" with
   })
 }
 
-const five_residues = """
+// Its leucine is far from both a helix and a sheet.
+const strained_leucine = """
   chain,number,name,n_x,n_y,n_z,ca_x,ca_y,ca_z,c_x,c_y,c_z
   A,1,MET,2.087,-0.913,0.766,3.538,-1.021,0.856,4.155,-1.310,-0.508
   A,2,ALA,3.497,-2.170,-1.279,3.979,-2.533,-2.606,3.962,-1.333,-3.547
@@ -733,9 +720,9 @@ const five_residues = """
   """
 
 const helix_and_sheet = "phi,psi\n-64,-44\n-66,-46\n-124,134\n-126,136\n"
-const one_region = "--bins 36 --smoothing 0 --shares 100"
 
-const five_listed = """
+// As it's judged by those references, unsmoothed, with 36 bins and a share of 100%.
+const strained_leucine_listing = """
   chain,number,name,phi,psi,status,region,reason
   A,1,MET,,,not plotted,,"first in its chain, so it has no phi"
   A,2,ALA,-64.94,-45.02,inside,100%,
@@ -751,13 +738,12 @@ fn kept(name: Str) -> CommandResult {
 }
 
 test "a plot of part of a model doesn't cost the whole model its coordinates" with scenarios {
-  with_tool(() => {
-    write_file("model.csv", five_residues)
-    write_file("part.csv", five_residues.lines()[..4].join("\n"))
-    write_file("refs", helix_and_sheet)
-    expect run_command("part.csv refs {one_region} -o model.svg --with-csv") == kept("model.csv")
+  options = unsmoothed(bins: 36, shares: "100")
+  with_files([("model.csv", strained_leucine), ("refs", helix_and_sheet)], () => {
+    write_file("part.csv", strained_leucine.lines()[..4].join("\n"))
+    expect run_command("part.csv refs {options} -o model.svg --with-csv") == kept("model.csv")
     expect read_file("model.svg") is none
-    expect run_command("model.csv refs {one_region} --csv").stdout == five_listed
+    expect run_command("model.csv refs {options} --csv").stdout == strained_leucine_listing
   })
 }
 
@@ -784,12 +770,13 @@ test "the table replaces only a file that's empty or begins with a line that's a
   earlier = concat([start, scraps.flat_map(scrap => scrap.bytes())])
   first_line = earlier.cut('\n').0.utf8_lossy()
   is_result = first_line == results_header or first_line == "{results_header},class,omega"
-  with_tool(() => {
+  with_crambin(() => {
     write_file("plot.svg", "earlier")
     write_file("plot.csv", earlier)
     result = run_command("model refs --bins 36 -o plot.svg --with-csv")
     if earlier.is_empty() or is_result {
-      expect result == CommandResult { stderr: summary } and read_file("plot.csv") == table
+      expect result == CommandResult { stderr: crambin_messages }
+        and read_file("plot.csv") == crambin_listing
     } else {
       expect result == kept("plot.csv")
       expect scenarios.read_file_bytes("plot.csv") == earlier and read_file("plot.svg") == "earlier"
@@ -799,16 +786,16 @@ test "the table replaces only a file that's empty or begins with a line that's a
 
 test "a file that only looks like an earlier result is kept" with scenarios {
   earlier = each(
-    "\n{table}",
-    "\u{feff}{table}",
-    table.replace("\n", "\r\n"),
-    table.replace(",", "\t"),
-    table.upper_ascii(),
-    table.replace("reason", "reason,class"),
-    table.replace("reason", "reason,class,omega,note"),
+    "\n{crambin_listing}",
+    "\u{feff}{crambin_listing}",
+    crambin_listing.replace("\n", "\r\n"),
+    crambin_listing.replace(",", "\t"),
+    crambin_listing.upper_ascii(),
+    crambin_listing.replace("reason", "reason,class"),
+    crambin_listing.replace("reason", "reason,class,omega,note"),
     results_header.trim_suffix("n"),
   )
-  with_tool(() => {
+  with_crambin(() => {
     write_file("plot.csv", earlier)
     expect run_command("model refs --bins 36 -o plot.svg --with-csv") == kept("plot.csv")
     expect read_file("plot.csv") == earlier and read_file("plot.svg") is none
@@ -816,8 +803,8 @@ test "a file that only looks like an earlier result is kept" with scenarios {
 }
 
 test "a file that can't be read is kept, even if it's an earlier result" with scenarios {
-  with_tool(() => {
-    write_file("plot.csv", table)
+  with_crambin(() => {
+    write_file("plot.csv", crambin_listing)
     if each(true, false) {
       file_details.chmod("plot.csv", 0o200)  // It can be looked at and written.
     } else {
@@ -830,19 +817,18 @@ test "a file that can't be read is kept, even if it's an earlier result" with sc
 }
 
 test "an earlier result with classes is replaced by one without" with scenarios {
-  with_tool(() => {
-    write_file("model", five_residues)
-    write_file("refs", helix_and_sheet)
+  options = unsmoothed(bins: 36, shares: "100")
+  with_inputs(strained_leucine, helix_and_sheet, () => {
     write_file("plot.csv", earlier_results.lines()[..2].join("\n") + "\n")
-    result = run_command("model refs {one_region} -o plot.svg --with-csv")
+    result = run_command("model refs {options} -o plot.svg --with-csv")
     expect result.exit_code == 0 and result.stdout == ""
     expect result.stderr.contains("5 residues: 3 plotted, including 1 outlier, and 2 not plotted")
-    expect read_file("plot.csv") == five_listed
+    expect read_file("plot.csv") == strained_leucine_listing
   })
 }
 
 test "whatever fails, the table is never saved over coordinates" with scenarios {
-  with_tool(() => {
+  with_crambin(() => {
     write_file("plot.csv", crambin)
     result = simulate(() => run_command("model refs --bins 36 -o plot.svg --with-csv"))
     expect result.exit_code != 0 and read_file("plot.csv") == crambin
@@ -852,11 +838,10 @@ test "whatever fails, the table is never saved over coordinates" with scenarios 
 test "ditto marks don't hide the residues between them" with scenarios {
   notes = ["note", "weak density", `"`, "fine", `"`, "fine"]
   var model = ""
-  for at, line in five_residues.lines() { model.add("{line.replace(",", "\t")}\t{notes[at]}\n") }
-  with_tool(() => {
-    write_file("model.tsv", model)
-    write_file("refs", helix_and_sheet)
-    expect run_command("model.tsv refs {one_region} --csv") == CommandResult {
+  for at, line in strained_leucine.lines() { model.add("{line.replace(",", "\t")}\t{notes[at]}\n") }
+  options = unsmoothed(bins: 36, shares: "100")
+  with_files([("model.tsv", model), ("refs", helix_and_sheet)], () => {
+    expect run_command("model.tsv refs {options} --csv") == CommandResult {
       exit_code: 1,
       stderr: "rama: model.tsv:3: a quoted cell runs over several lines\n",
     }
@@ -864,20 +849,17 @@ test "ditto marks don't hide the residues between them" with scenarios {
 }
 
 test "ditto marks don't hide the references between them" with scenarios {
-  with_tool(() => {
-    write_file("model", five_residues)
-    write_file(
-      "refs.csv",
-      """
-        phi,source,psi
-        -64,"helix, first turn",-44
-        -66,helix,-46
-        -124,",134
-        -126,",136
+  references = """
+    phi,source,psi
+    -64,"helix, first turn",-44
+    -66,helix,-46
+    -124,",134
+    -126,",136
 
-        """,
-    )
-    expect run_command("model refs.csv {one_region} --csv") == CommandResult {
+    """
+  options = unsmoothed(bins: 36, shares: "100")
+  with_files([("model", strained_leucine), ("refs.csv", references)], () => {
+    expect run_command("model refs.csv {options} --csv") == CommandResult {
       exit_code: 1,
       stderr: "rama: refs.csv:4: a quoted cell runs over several lines\n",
     }
@@ -905,9 +887,7 @@ test "a reference on a half gives the same verdicts however it's written" with s
 
     """
   pairs = each("296.995,318\n8.995,40\n", "-63.005,-42\n-351.005,-320\n")
-  with_tool(() => {
-    write_file("model", model)
-    write_file("refs", "phi,psi\n{pairs}")
+  with_inputs(model, "phi,psi\n{pairs}", () => {
     result = run_command("model refs --smoothing 0 --shares 100 --csv")
     expect result.exit_code == 0 and result.stdout == listed
   })
@@ -935,10 +915,9 @@ test "a damaged coordinate is a break of more than a million angstroms" with sce
     A,7,LYS,,,not plotted,,"last in its chain, so it has no psi"
 
     """
-  with_tool(() => {
-    write_file("model", model.replace("1e200", each("1e200", "1e100")))
-    write_file("refs", helix_and_sheet)
-    result = run_command("model refs {one_region} --csv")
+  options = unsmoothed(bins: 36, shares: "100")
+  with_inputs(model.replace("1e200", each("1e200", "1e100")), helix_and_sheet, () => {
+    result = run_command("model refs {options} --csv")
     expect result.exit_code == 0 and result.stdout == listed
   })
 }

@@ -95,6 +95,44 @@ test "a residue takes the first class that fits, in any letter case" with scenar
   })
 }
 
+test "a modified proline is judged as a general residue, and 99,8 is two shares" with scenarios {
+  model = """
+    chain,number,name,n_x,n_y,n_z,ca_x,ca_y,ca_z,c_x,c_y,c_z
+    A,1,MET,2.087,-0.913,0.766,3.535,-1.077,0.791,4.060,-1.552,-0.560
+    A,2,ALA,3.380,-2.536,-1.140,3.737,-3.038,-2.461,2.546,-2.985,-3.412
+    A,3,HYP,2.788,-2.509,-4.629,1.718,-2.304,-5.598,1.077,-3.628,-6.001
+    A,4,GLY,1.913,-4.625,-6.271,1.430,-5.954,-6.627,2.020,-7.019,-5.709
+    A,5,THR,1.171,-7.930,-5.244,1.625,-9.074,-4.464,2.505,-9.998,-5.300
+    """
+  references = """
+    phi,psi,class
+    -64.00,-44.00,general
+    -66.00,-46.00,general
+    -65.00,-43.00,general
+    -124.00,134.00,general
+    -64.00,-44.00,glycine
+    -66.00,-46.00,glycine
+    -64.00,-44.00,pre-proline
+    -66.00,-46.00,pre-proline
+    -64.00,-44.00,trans-proline
+    -66.00,-46.00,trans-proline
+    """
+  listed = """
+    chain,number,name,phi,psi,status,region,reason,class,omega
+    A,1,MET,,,not plotted,,"first in its chain, so it has no phi",,
+    A,2,ALA,-125.07,134.99,inside,99%,,general,176.98
+    A,3,HYP,-64.97,-45.01,inside,8%,,general,-174.97
+    A,4,GLY,-125.02,134.96,outlier,,,glycine,178.03
+    A,5,THR,,,not plotted,,"last in its chain, so it has no psi",,
+
+    """
+  with_inputs(model, references, () => {
+    result = list_and_draw("--classes {unsmoothed(bins: 36, shares: "99,8")}")
+    expect result.stdout == listed
+    expect result.stderr.contains("\nWithin 8%: 33.33% of the plotted residues (1 of 3)\n")
+  })
+}
+
 test "a proline is trans from 90 degrees on, and without omega" with scenarios {
   model = """
     chain,number,name,n_x,n_y,n_z,ca_x,ca_y,ca_z,c_x,c_y,c_z

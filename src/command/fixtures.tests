@@ -53,6 +53,8 @@ pub const strained_leucine_listing = """
 
   """
 
+pub const mostly_helix = "phi,psi\n-64.00,-44.00\n-66.00,-46.00\n-65.00,-43.00\n-124.00,134.00\n"
+
 pub const with_glycines = """
   chain,number,name,n_x,n_y,n_z,ca_x,ca_y,ca_z,c_x,c_y,c_z
   A,1,MET,2.087,-0.913,0.766,3.538,-1.021,0.856,4.149,-1.383,-0.493

@@ -46,6 +46,14 @@ test "if the table would overwrite an input, neither file is saved" with scenari
   })
 }
 
+test "an earlier result isn't replaced while it serves as the references" with scenarios {
+  with_files([("model", crambin), ("refs.csv", crambin_listing)], () => {
+    expect run_command("model refs.csv --bins 36 --smoothing 0 -o refs.svg --with-csv")
+      == CommandResult { exit_code: 2, stderr: "rama: refs.csv is one of the input files\n" }
+    expect read_file("refs.csv") == crambin_listing and read_file("refs.svg") is none
+  })
+}
+
 test "a table with classes replaces the one from an earlier round" with scenarios {
   model = """
     chain,number,name,n_x,n_y,n_z,ca_x,ca_y,ca_z,c_x,c_y,c_z

@@ -1,7 +1,50 @@
 // How the command reads its two tables, and which ones it refuses.
 import server/scenarios { CommandResult, run_command }
-import ./fixtures { earlier_results, helix_and_sheet, strained_leucine, with_glycines }
-import ./scenes { unsmoothed, with_files, with_inputs }
+import ./fixtures {
+  earlier_results, helix_and_sheet, mostly_helix, strained_leucine, with_glycines,
+}
+import ./scenes { list_and_draw, unsmoothed, with_files, with_inputs }
+
+test "a spreadsheet's model is read, with no chains and with gaps in its numbers" with scenarios {
+  rows = """
+    NAME;NUMBER;C_X;C_Y;C_Z;N_X;N_Y;N_Z;CA_X;CA_Y;CA_Z
+    MET;51;4.145;-1.431;-0.481;2.087;-0.913;0.766;3.538;-1.021;0.856
+    ALA;52;3.887;-1.839;-3.488;3.535;-2.423;-1.123;4.013;-2.911;-2.410
+    LEU;52A;2.697;-0.633;-5.920;2.739;-1.170;-3.518;2.490;-0.120;-4.499
+    SER;60;5.456;-0.924;-8.106;3.697;-0.085;-6.602;4.002;-0.486;-7.970
+    THR;61;7.857;-1.621;-9.844;5.670;-2.040;-8.795;7.014;-2.569;-8.999
+    """
+  listed = """
+    chain,number,name,phi,psi,status,region,reason
+    ,51,MET,,,not plotted,,"first in its chain, so it has no phi"
+    ,52,ALA,-64.98,-45.01,inside,50%,
+    ,52A,LEU,54.98,-115.04,outlier,,
+    ,60,SER,-124.99,134.99,inside,100%,
+    ,61,THR,,,not plotted,,"last in its chain, so it has no psi"
+
+    """
+  with_inputs("\u{feff}{rows}\n".replace("\n", "\r\n"), mostly_helix, () => {
+    result = list_and_draw(unsmoothed(bins: 36, shares: "50,100"))
+    expect result.stdout == listed
+    expect result.stderr.contains("5 residues: 3 plotted, including 1 outlier, and 2 not plotted")
+  })
+}
+
+test "a residue that's given twice is refused" with scenarios {
+  model = """
+    chain,number,name,n_x,n_y,n_z,ca_x,ca_y,ca_z,c_x,c_y,c_z
+    A,1,MET,2.087,-0.913,0.766,3.538,-1.021,0.856,4.145,-1.431,-0.481
+    A,2,ALA,3.535,-2.423,-1.123,4.013,-2.911,-2.410,3.887,-1.839,-3.488
+    A,2,ALA,3.535,-2.423,-1.123,4.013,-2.911,-2.410,3.887,-1.839,-3.488
+    A,3,LEU,2.739,-1.170,-3.518,2.490,-0.120,-4.499,3.430,1.062,-4.292
+    """
+  with_inputs(model, mostly_helix, () => {
+    expect run_command("model refs --bins 36 --smoothing 0 --csv") == CommandResult {
+      exit_code: 1,
+      stderr: "rama: model:4: A:ALA 2 has the same chain and number as line 3\n",
+    }
+  })
+}
 
 test "ditto marks don't hide the residues between them" with scenarios {
   notes = ["note", "weak density", `"`, "fine", `"`, "fine"]
@@ -31,6 +74,14 @@ test "ditto marks don't hide the references between them" with scenarios {
       exit_code: 1,
       stderr: "rama: refs.csv:4: a quoted cell runs over several lines\n",
     }
+  })
+}
+
+test "a reference of a full turn is refused, though one just below it isn't" with scenarios {
+  with_inputs(strained_leucine, "phi,psi\n359.99,-44\n-66,360\n", () => {
+    result = run_command("model refs --bins 36 --smoothing 0 --csv")
+    expect result.exit_code == 1 and result.stdout == ""
+    expect result.stderr.starts_with("rama: refs:3: psi must be above -360 and below 360")
   })
 }
 

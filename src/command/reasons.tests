@@ -1,7 +1,60 @@
 // The reasons that the command gives for residues that it can't plot.
 import server/scenarios { CommandResult, run_command }
 import ./fixtures { helix_and_sheet }
-import ./scenes { unsmoothed, with_inputs }
+import ./fixtures { mostly_helix }
+import ./scenes { list_and_draw, unsmoothed, with_inputs }
+
+test "a change of chain and a missing atom are each named as the reason" with scenarios {
+  model = """
+    chain,number,name,n_x,n_y,n_z,ca_x,ca_y,ca_z,c_x,c_y,c_z
+    A,1,MET,2.087,-0.913,0.766,3.538,-1.021,0.856,4.145,-1.431,-0.481
+    A,2,ALA,3.535,-2.423,-1.123,4.013,-2.911,-2.410,3.887,-1.839,-3.488
+    A,3,LEU,2.739,-1.170,-3.518,2.490,-0.120,-4.499,2.095,1.187,-3.819
+    B,1,SER,2.685,2.287,-4.276,2.396,3.601,-3.713,1.951,4.578,-4.795
+    B,2,THR,0.894,5.331,-4.508,0.367,6.305,-5.456,1.372,7.424,-5.713
+    B,3,VAL,,,,2.952,9.005,-4.748,,,
+    B,4,LYS,4.681,7.353,-5.156,5.866,6.795,-5.796,5.580,5.412,-6.372
+    B,5,ASP,6.037,5.181,-7.599,5.832,3.900,-8.265,7.156,3.300,-8.725
+    B,6,GLU,7.331,2.006,-8.476,8.552,1.310,-8.864,8.704,1.267,-10.381
+    """
+  listed = """
+    chain,number,name,phi,psi,status,region,reason
+    A,1,MET,,,not plotted,,"first in its chain, so it has no phi"
+    A,2,ALA,-64.98,-45.01,inside,50%,
+    A,3,LEU,,,not plotted,,the next residue is in another chain
+    B,1,SER,,,not plotted,,the previous residue is in another chain
+    B,2,THR,,,not plotted,,the next residue is missing N
+    B,3,VAL,,,not plotted,,"missing N, C"
+    B,4,LYS,,,not plotted,,the previous residue is missing C
+    B,5,ASP,-125.03,134.99,inside,100%,
+    B,6,GLU,,,not plotted,,"last in its chain, so it has no psi"
+
+    """
+  with_inputs(model, mostly_helix, () => {
+    expect list_and_draw(unsmoothed(bins: 36, shares: "50,100")).stdout == listed
+  })
+}
+
+test "atoms in a line cost only their own residue its angles" with scenarios {
+  model = """
+    chain,number,name,n_x,n_y,n_z,ca_x,ca_y,ca_z,c_x,c_y,c_z
+    A,1,MET,2.087,-0.913,0.766,3.538,-1.021,0.856,3.057,-1.935,0.164
+    A,2,ALA,3.535,-2.423,-1.123,4.013,-2.911,-2.410,3.887,-1.839,-3.488
+    A,3,LEU,2.739,-1.170,-3.518,2.490,-0.120,-4.499,2.095,1.187,-3.819
+    A,4,SER,2.685,2.287,-4.276,2.396,3.601,-3.713,0.948,4.004,-3.969
+    """
+  listed = """
+    chain,number,name,phi,psi,status,region,reason
+    A,1,MET,,,not plotted,,"first in its chain, so it has no phi"
+    A,2,ALA,,,not plotted,,"three of its atoms are in a line, so a twist is undefined"
+    A,3,LEU,-125.01,135.02,inside,100%,
+    A,4,SER,,,not plotted,,"last in its chain, so it has no psi"
+
+    """
+  with_inputs(model, mostly_helix, () => {
+    expect list_and_draw(unsmoothed(bins: 36, shares: "50,100")).stdout == listed
+  })
+}
 
 test "bonds that are only just refused are listed with lengths that are refused" with scenarios {
   model = """

@@ -24,7 +24,7 @@ const next_round = """
   A,6,LYS,1.842,4.256,-10.231,2.091,5.692,-10.183,0.934,6.430,-9.518
   """
 
-const mostly_helix: Text = "phi,psi\n" + "-65.00,-45.00\n".repeat(3) + "-125.00,135.00\n"
+const starting_references: Text = "phi,psi\n" + "-65.00,-45.00\n".repeat(3) + "-125.00,135.00\n"
 
 test "--with-csv saves what two runs would have made, and reports once" with scenarios {
   options = each(unsmoothed(bins: 4, shares: "50,90"), "--bins 12 --title Refined")
@@ -88,7 +88,7 @@ test "the table that's saved beside a picture serves as references" with scenari
     ("round3.2", "round3.2.csv", "model", first_listed),
   )
   options = unsmoothed(bins: 36, shares: "50,100")
-  with_inputs(first_round, mostly_helix, () => {
+  with_inputs(first_round, starting_references, () => {
     write_file("next", next_round)
     both = run_command("model refs {options} -o {out} --with-csv")
     expect both.exit_code == 0 and both.stdout == ""

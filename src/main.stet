@@ -2,11 +2,10 @@
 import cli
 import io
 import system
-import ./density { Bins, Smoothing }
+import ./command_line { Options }
 import ./listing
 import ./panels { References, Settings }
 import ./plot
-import ./regions { Percent, Share }
 import ./survey { Survey }
 import ./tables
 import ./totals
@@ -81,50 +80,6 @@ claim never uses files except [
   io.save_or_print,
   io.save,
 ]
-
-// Makes a Ramachandran plot of a protein model, shaded by your own reference angles.
-data Options {
-  // a table with the columns chain, number, name, n_x, n_y, n_z, ca_x, ca_y, ca_z, c_x, c_y, c_z
-  model: cli.File,
-  references: cli.File,  // a table with the columns phi and psi, in degrees
-  out: cli.File?,  // save the result here, and don't print it
-  csv: Bool,  // make a table of the residues in place of the SVG picture
-  with_csv: Bool,  // save that table too, beside the picture that --out names, as a .csv file
-  classes: Bool,  // judge each class of residue by its own references, named in a class column
-  title: Text?,  // the picture's heading
-  // the percentages of the references to shade; a residue outside the largest is an outlier
-  shares: Shares = Shares { list: [50, 90, 98, 99.8] },
-  smoothing: Smoothing = 8.0,  // the standard deviation of the smoothing, in degrees
-  bins: Bins = 360,            // the number of grid cells along each side
-}
-  where not (with_csv and csv), "--with-csv can't be used with --csv",
-    not with_csv or out is not none, "--with-csv needs --out"
-
-Options is cli.Cli {
-  model as "MODEL"
-  references as "REFERENCES"
-  out as "-o --out FILE"
-  shares as "--shares LIST"
-  smoothing as "--smoothing DEGREES"
-}
-
-data Shares { list: List<Share> }
-
-Shares is Shown {
-  fn text(self) -> Text {
-    @list.map(share => share.text().without_trailing_zeros()).join(",")
-  }
-}
-
-Shares is FromText {
-  misfit = "must be like 90,99.95: above 0 and up to 100, with at most two decimals"
-
-  fn read(text: Str) -> Shares? {
-    var list = List<Share>()
-    for item in text.split(',') { list.push(try Share.of(try Percent.read(item.trim()))) }
-    Shares { list }
-  }
-}
 
 // Each case holds the message for the user.
 type Failure = bad_table(Text) | bad_file(Text) | write_failed(Text)

@@ -6,4 +6,5 @@ limits src/main.stet
   // --with-csv saves beside --out, in any folder, and no narrower line can name that file.
   // The claims in src/main.stet say which files are written.
   may edit anything
-  only src/main may use files
+  only src/user_files may use files
+  only src/main may use src/user_files.stet

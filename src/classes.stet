@@ -12,8 +12,6 @@ pub table Class | label: Str {
   cis_proline   | "cis-proline"
 }
 
-pub fn Class.no_references_text(self) -> Text { "there are no {@label} references" }
-
 // A reference pair, and the class of the residue that it came from.
 pub data Reference { class: Class, pair: Pair }
 

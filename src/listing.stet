@@ -5,7 +5,7 @@ import ./regions
 import ./survey { Survey, Verdict }
 
 const plain_header = "chain,number,name,phi,psi,status,region,reason"
-const class_header = "chain,number,name,phi,psi,status,region,reason,class,omega"
+const class_header: Text = plain_header + ",class,omega"
 
 // A file's first line is known to be a header or not after this many bytes.
 pub const max_header_bytes = class_header.size + 1
@@ -15,16 +15,15 @@ pub fn starts_with_header(contents: [u8]) -> Bool {
   first_line == plain_header.bytes or first_line == class_header.bytes
 }
 
-fn verdict_cells(verdict: Verdict) -> List<Text> {
+// The cells from phi to region.
+fn verdict_cells(verdict: Verdict) -> [Text; 4] {
   match verdict {
     :inside(pair, share) => {
-      [angles.text(pair.phi), angles.text(pair.psi), "inside", regions.share_text(share), ""]
+      [angles.text(pair.phi), angles.text(pair.psi), "inside", regions.share_text(share)]
     }
-    :outlier(pair) => [angles.text(pair.phi), angles.text(pair.psi), "outlier", "", ""]
-    :no_references(pair, class) => {
-      [angles.text(pair.phi), angles.text(pair.psi), "not plotted", "", class.no_references_text()]
-    }
-    :unusable(reason) => ["", "", "not plotted", "", reason.text()]
+    :outlier(pair) => [angles.text(pair.phi), angles.text(pair.psi), "outlier", ""]
+    :no_references(pair, _) => [angles.text(pair.phi), angles.text(pair.psi), "not plotted", ""]
+    :unusable(_) => ["", "", "not plotted", ""]
   }
 }
 
@@ -39,6 +38,7 @@ pub fn to_csv(survey: Survey) -> Text {
     }
 
     for cell in verdict_cells(entry.verdict) { out.write_cell(cell) }
+    out.write_cell(entry.verdict.reason_text() else "")
     if survey.is_by_class {
       out.write_cell(entry.class?.label else "")
       out.write_cell(entry.omega.map(angles.text) else "")

@@ -8,7 +8,7 @@ import ./labels
 import ./panels { Panel }
 import ./regions { Region }
 import ./sections { Section }
-import ./survey { Survey }
+import ./survey { Entry, Survey }
 import ./totals
 
 const style: Html = embed "style.html"
@@ -219,32 +219,30 @@ fn draw_classes(survey: Survey, top: F64) -> Drawing {
   }
 }
 
-fn residue_lists(survey: Survey, above: Drawing) -> Section {
-  var outliers = List<Text>(), omitted = List<Text>()
-  for entry in survey.entries {
-    match entry.verdict {
-      :inside(_, _) => {}
-      :outlier(pair) => {
-        class_note = if entry.class is some(class) { " ({class.label})" } else { "" }
-        outliers.push(describe(entry.residue, pair) + class_note)
-      }
-      :no_references(_, class) =>
-        omitted.push("{entry.residue.label()}: {class.no_references_text()}")
-      :unusable(reason) => omitted.push("{entry.residue.label()}: {reason.text()}")
-    }
-  }
+fn outlier_line(entry: Entry) -> Text? {
+  :outlier(pair) = entry.verdict else return none
+  class_note = if entry.class is some(class) { " ({class.label})" } else { "" }
+  describe(entry.residue, pair) + class_note
+}
 
-  var lists = Section(Position { x: frame.left, y: above.bottom })
-  for line in survey.warning_lines() { lists.add_note(line) }
+fn not_plotted_line(entry: Entry) -> Text? {
+  reason = try entry.verdict.reason_text()
+  "{entry.residue.label()}: {reason}"
+}
+
+// The warnings, and then the lists of residues.
+fn draw_footer(survey: Survey, above: Drawing) -> Section {
+  var footer = Section(Position { x: frame.left, y: above.bottom })
+  for line in survey.warning_lines() { footer.add_note(line) }
   width = above.width - frame.left - margin
-  lists.add_list("Outliers", outliers, width)
-  lists.add_list("Not plotted", omitted, width)
-  lists
+  footer.add_list("Outliers", survey.entries.filter_map(outlier_line), width)
+  footer.add_list("Not plotted", survey.entries.filter_map(not_plotted_line), width)
+  footer
 }
 
 // The page grows to fit a long title or line. The title's font is 22 pixels and not 13.
-fn page_width(title: Str, lists: Section, panels_width: F64) -> F64 {
-  widest = max(sections.text_width(title) * 22.0 / 13.0, lists.widest)
+fn page_width(title: Str, footer: Section, panels_width: F64) -> F64 {
+  widest = max(sections.text_width(title) * 22.0 / 13.0, footer.widest)
   max(panels_width, (frame.left + text_slack * widest + margin).ceil())
 }
 
@@ -258,8 +256,8 @@ pub fn to_svg(survey: Survey, title: Str) -> Text {
     Drawing { ..draw_panel(survey, survey.panels[0]), width: usual_width }
   }
 
-  lists = residue_lists(survey, above: body)
-  (width, height) = (page_width(title, lists, body.width), lists.bottom + margin)
+  footer = draw_footer(survey, above: body)
+  (width, height) = (page_width(title, footer, body.width), footer.bottom + margin)
   picture: Html = """
     <svg xmlns="http://www.w3.org/2000/svg" width="{width}" height="{height}" viewBox="0 0 {width} {height}">
     <title>{title}</title>
@@ -268,7 +266,7 @@ pub fn to_svg(survey: Survey, title: Str) -> Text {
     <text class="note" x="{frame.left}" y="{summary_baseline}">{survey.summary()}</text>
     {header.parts}{body.parts}
     <g id="lists">
-    {lists.parts}</g>
+    {footer.parts}</g>
     </svg>
 
     """

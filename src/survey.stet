@@ -16,6 +16,15 @@ pub type Verdict =
   | no_references(Pair, Class)
   | unusable(Reason)
 
+// Says why the residue isn't plotted, or returns none if it is.
+pub fn Verdict.reason_text(self) -> Text? {
+  match self {
+    :inside(_, _) | :outlier(_) => none
+    :no_references(_, class) => "there are no {class.label} references"
+    :unusable(reason) => reason.text()
+  }
+}
+
 // `class` and `omega` are none if the references are pooled, or the residue is unusable.
 pub data Entry { residue: Residue, verdict: Verdict, class: Class? = none, omega: Angle? = none }
 

@@ -1,198 +1,23 @@
-// Draws a survey as an SVG picture.
+// Lays out a survey as an SVG page: a header, the panels and a footer.
 import markup
-import ./angles { Pair }
-import ./backbone { Residue }
-import ./classes
-import ./frame { Position, pixels }
-import ./labels
-import ./panels { Panel }
-import ./regions { Region }
-import ./sections { Section }
+import ./frame { Position }
+import ./panel_view { Drawing }
+import ./sections { Section, text_slack }
 import ./survey { Entry, Survey }
 import ./totals
 
 const style: Html = embed "style.html"
 const usual_width = 1100.0
 const panels_across = 2
-const text_slack = 1.1  // Text may be bold, or wider than its estimate.
 const margin = 24.0
-const legend_left = frame.right + 28.0
 const summary_baseline = 66.0
 const heading_baseline = frame.top - 14.0
 const heading_gap = 44.0  // From the line above a panel's heading to its own baseline.
 
-// Glycine and proline have shapes of their own, since their angles are often unlike the others'.
-table Shape | caption: Str    | outline: Str {
-  triangle  | "Glycine"       | "M0-5L4.4 2.6H-4.4z"
-  square    | "Proline"       | "M-3-3h6v6h-6z"
-  circle    | "Other residue" | "M-3.2 0a3.2 3.2 0 1 0 6.4 0a3.2 3.2 0 1 0-6.4 0z"
-}
-
-fn shape_of(residue: Residue) -> Shape {
-  match classes.kind_of(residue) {
-    :glycine => :triangle
-    :proline => :square
-    :ile_val | :other => :circle
-  }
-}
-
-// Regions are darker the smaller their share, and `rank` is 0 for the smallest.
-fn shade(rank: Size, count: Size) -> Text {
-  depth = F64(count - rank) / F64(count)
-  mix = [(238.0, 104.0), (246.0, 165.0), (250.0, 208.0)].map(((pale, deep)) => {
-    (pale + (deep - pale) * depth.pow(1.3)).round().to_int_clamped(0, 255).hex(2)
-  })
-
-  "#" + mix.join("")
-}
-
-// Traces the very cells that residues are judged by, in units of one cell. A smoothed contour would
-// look neater, but it could put a mark on the wrong side of the line.
-fn region_path(panel: Panel, region: Region) -> Text {
-  var path = ""
-  for row in 0..panel.grid.bins {
-    for run in region.runs(panel.grid, row) {
-      path.add("M{run.start} {panel.grid.bins - 1 - row}H{run.end}v1H{run.start}z")
-    }
-  }
-
-  path
-}
-
-fn shading(panel: Panel) -> Html {
-  var paths = List<Html>()
-  for rank, region in reverse panel.regions {
-    fill = shade(rank, panel.regions.size)
-    paths.push("<path class='region' fill='{fill}' d='{region_path(panel, region)}'/>\n")
-  }
-
-  bins = panel.grid.bins
-  """
-    <svg x="{frame.left}" y="{frame.top}" width="{frame.side}" height="{frame.side}" viewBox="0 0 {bins} {bins}">
-    {paths}</svg>
-    """
-}
-
-fn describe(residue: Residue, pair: Pair) -> Text {
-  "{residue.label()}: φ {angles.text(pair.phi)}°, ψ {angles.text(pair.psi)}°"
-}
-
-fn symbol(shape: Shape, at: Position, is_outlier: Bool, tooltip: Html = "") -> Html {
-  (class, scale) = if is_outlier { ("outlier", 1.4) } else { ("inside", 1.0) }
-  transform = "translate({pixels(at.x)} {pixels(at.y)}) scale({scale})"
-  "<path class='{class}' transform='{transform}' d='{shape.outline}'>{tooltip}</path>\n"
-}
-
-fn mark(residue: Residue, pair: Pair, is_outlier: Bool) -> Html {
-  tooltip: Html = "<title>{describe(residue, pair)}</title>"
-  symbol(shape_of(residue), frame.position_of(pair), is_outlier, tooltip)
-}
-
-// No two elements may share an id, so a class's panel puts its name first.
-fn part_id(panel: Panel, name: Str) -> Text {
-  if panel.class is some(class) { "{class.label}-{name}" } else { name }
-}
-
-// Outliers come last, so that no other mark hides them.
-fn marks(survey: Survey, panel: Panel) -> Html {
-  var inside = List<Html>(), outliers = List<Html>()
-  for entry in survey.entries {
-    if not entry.belongs_to(panel) { continue }
-    match entry.verdict {
-      :inside(pair, _) => inside.push(mark(entry.residue, pair, is_outlier: false))
-      :outlier(pair) => outliers.push(mark(entry.residue, pair, is_outlier: true))
-      :no_references(_, _) | :unusable(_) => {}
-    }
-  }
-
-  "<g id='{part_id(panel, "marks")}'>\n{inside}{outliers}</g>"
-}
-
-fn label(name: Str, mark_at: Position, placement: labels.Placement) -> Html {
-  (center, anchor) = (placement.center, placement.anchor)
-  line = "M{pixels(mark_at.x)} {pixels(mark_at.y)}L{pixels(anchor.x)} {pixels(anchor.y)}"
-  """
-    <path class='leader' d='{line}'/>
-    <text class='label' x='{pixels(center.x)}' y='{pixels(center.y + 4.0)}'>{name}</text>
-
-    """
-}
-
-// Names each outlier beside its mark, where there's room. The list below the plot names them all.
-fn outlier_labels(survey: Survey, panel: Panel) -> Html {
-  var space = labels.Space(survey.entries.filter_map(entry => match entry.verdict {
-    :inside(pair, _) | :outlier(pair) if entry.belongs_to(panel) => some(frame.position_of(pair))
-    else => none
-  }))
-
-  var placed = List<Html>()
-  for entry in survey.entries {
-    if not entry.belongs_to(panel) { continue }
-    :outlier(pair) = entry.verdict else continue
-    (name, at) = (entry.residue.label(), frame.position_of(pair))
-    placement = space.place(at, sections.text_width(name)) else continue
-    placed.push(label(name, at, placement))
-  }
-
-  "<g id='{part_id(panel, "labels")}'>\n{placed}</g>"
-}
-
-fn region_note(survey: Survey, panel: Panel, region: Region) -> Text {
-  residues = survey.entries.count(entry => {
-    entry.belongs_to(panel) and entry.verdict is :inside(pair, _) and region.holds(panel.grid, pair)
-  })
-
-  "{region.held.with_noun("reference", "references")}, {residues.with_noun("residue", "residues")}"
-}
-
-fn legend(survey: Survey, panel: Panel) -> Section {
-  var key = Section(Position { x: legend_left, y: frame.top - 8.0 })
-  key.add_heading("Share of references")
-  for rank, region in panel.regions {
-    fill = shade(rank, panel.regions.size)
-    key.add_item(regions.share_text(region.share), at => {
-      "<rect x='{at.x - 8.0}' y='{at.y - 7.0}' width='16' height='14' fill='{fill}'/>"
-    })
-
-    key.add_note(region_note(survey, panel, region))
-  }
-
-  key.add_heading("Residues")
-  for shape in Shape.all {
-    key.add_item(shape.caption, at => symbol(shape, at, is_outlier: false))
-  }
-
-  key.add_item("Outlier (off the shading)", at => symbol(:circle, at, is_outlier: true))
-
-  key.add_heading("Density")
-  key.add_note(panel.reference_count.with_noun("reference", "references"))
-  key.add_note("{panel.grid.bins} × {panel.grid.bins} cells")
-  key.add_note("{panel.smoothing}° smoothing")
-  key.add_note("Opposite edges are joined")
-  key
-}
-
-// One panel or several, with the room that they need from the top left corner.
-data Drawing { parts: Html, width: F64, bottom: F64 }
-
-fn draw_panel(survey: Survey, panel: Panel) -> Drawing {
-  key = legend(survey, panel)
-  parts: Html = """
-    {shading(panel)}
-    {frame.axes(part_id(panel, "frame"))}
-    {outlier_labels(survey, panel)}
-    {marks(survey, panel)}
-    <g id="{part_id(panel, "legend")}">
-    {key.parts}</g>
-    """
-  width = max(usual_width, (legend_left + text_slack * key.widest).ceil())
-  Drawing { parts, width, bottom: max(frame.bottom + 72.0, key.bottom) }
-}
-
 // Puts the classes' panels two across, below the line at `top`.
 fn draw_classes(survey: Survey, top: F64) -> Drawing {
-  drawn = survey.panels.map(panel => draw_panel(survey, panel))
-  var column_width = 0.0, row_height = 0.0
+  drawn = survey.panels.map(panel => panel_view.draw(survey, panel))
+  var column_width = usual_width, row_height = 0.0
   for drawing in drawn {
     column_width = max(column_width, drawing.width)
     row_height = max(row_height, heading_gap + drawing.bottom - heading_baseline)
@@ -222,7 +47,7 @@ fn draw_classes(survey: Survey, top: F64) -> Drawing {
 fn outlier_line(entry: Entry) -> Text? {
   :outlier(pair) = entry.verdict else return none
   class_note = if entry.class is some(class) { " ({class.label})" } else { "" }
-  describe(entry.residue, pair) + class_note
+  panel_view.describe(entry.residue, pair) + class_note
 }
 
 fn not_plotted_line(entry: Entry) -> Text? {
@@ -253,7 +78,7 @@ pub fn to_svg(survey: Survey, title: Str) -> Text {
     draw_classes(survey, top: header.bottom)
   } else {
     // The single plot has no neighbor to keep clear of.
-    Drawing { ..draw_panel(survey, survey.panels[0]), width: usual_width }
+    Drawing { ..panel_view.draw(survey, survey.panels[0]), width: usual_width }
   }
 
   footer = draw_footer(survey, above: body)

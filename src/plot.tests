@@ -1,5 +1,7 @@
-import ./backbone
+import ./angles { Pair }
+import ./backbone { Residue }
 import ./classes { Class, Reference }
+import ./panel_view { Shape }
 import ./panels { Settings }
 import ./picture { Picture, Spot, numbers_in, panels_in }
 import ./regions { Share }

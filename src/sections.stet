@@ -4,6 +4,7 @@ import ./frame { Position, pixels }
 
 const line_height = 20.0
 const column_gap = 16.0
+pub const text_slack = 1.1  // Text may be bold, or wider than its estimate.
 
 // An SVG file can't measure its text, so this estimates the width in the 13-pixel font.
 pub fn text_width(text: Str) -> F64 {

@@ -74,9 +74,24 @@ fn symbol(shape: Shape, at: Position, is_outlier: Bool, tooltip: Html = "") -> H
   "<path class='{class}' transform='{transform}' d='{shape.outline}'>{tooltip}</path>\n"
 }
 
-fn mark(residue: Residue, pair: Pair, is_outlier: Bool) -> Html {
-  tooltip: Html = "<title>{describe(residue, pair)}</title>"
-  symbol(shape_of(residue), frame.position_of(pair), is_outlier, tooltip)
+// A residue that's plotted in the panel.
+data Mark { residue: read Residue, pair: Pair, is_outlier: Bool }
+
+// These are in the model's order.
+fn marks_in(survey: Survey, panel: Panel) -> List<Mark> {
+  var marks = List<Mark>()
+  for entry in survey.entries {
+    if entry.class == panel.class and entry.verdict is :inside(pair, _) | :outlier(pair) {
+      marks.push(Mark { residue: entry.residue, pair, is_outlier: entry.verdict is :outlier(_) })
+    }
+  }
+
+  marks
+}
+
+fn draw_mark(mark: Mark) -> Html {
+  tooltip: Html = "<title>{describe(mark.residue, mark.pair)}</title>"
+  symbol(shape_of(mark.residue), frame.position_of(mark.pair), mark.is_outlier, tooltip)
 }
 
 // No two elements may share an id, so a class's panel puts its name first.
@@ -85,15 +100,10 @@ fn part_id(panel: Panel, name: Str) -> Text {
 }
 
 // Outliers come last, so that no other mark hides them.
-fn marks(survey: Survey, panel: Panel) -> Html {
+fn draw_marks(marks: [Mark], panel: Panel) -> Html {
   var inside = List<Html>(), outliers = List<Html>()
-  for entry in survey.entries {
-    if not entry.belongs_to(panel) { continue }
-    match entry.verdict {
-      :inside(pair, _) => inside.push(mark(entry.residue, pair, is_outlier: false))
-      :outlier(pair) => outliers.push(mark(entry.residue, pair, is_outlier: true))
-      :no_references(_, _) | :unusable(_) => {}
-    }
+  for mark in marks {
+    if mark.is_outlier { outliers.push(draw_mark(mark)) } else { inside.push(draw_mark(mark)) }
   }
 
   "<g id='{part_id(panel, "marks")}'>\n{inside}{outliers}</g>"
@@ -110,17 +120,12 @@ fn label(name: Str, mark_at: Position, placement: labels.Placement) -> Html {
 }
 
 // Names each outlier beside its mark, where there's room. The list below the plot names them all.
-fn outlier_labels(survey: Survey, panel: Panel) -> Html {
-  var space = labels.Space(survey.entries.filter_map(entry => match entry.verdict {
-    :inside(pair, _) | :outlier(pair) if entry.belongs_to(panel) => some(frame.position_of(pair))
-    else => none
-  }))
-
+fn outlier_labels(marks: [Mark], panel: Panel) -> Html {
+  var space = labels.Space(marks.map(mark => frame.position_of(mark.pair)))
   var placed = List<Html>()
-  for entry in survey.entries {
-    if not entry.belongs_to(panel) { continue }
-    :outlier(pair) = entry.verdict else continue
-    (name, at) = (entry.residue.label(), frame.position_of(pair))
+  for mark in marks {
+    if not mark.is_outlier { continue }
+    (name, at) = (mark.residue.label(), frame.position_of(mark.pair))
     placement = space.place(at, sections.text_width(name)) else continue
     placed.push(label(name, at, placement))
   }
@@ -128,15 +133,12 @@ fn outlier_labels(survey: Survey, panel: Panel) -> Html {
   "<g id='{part_id(panel, "labels")}'>\n{placed}</g>"
 }
 
-fn region_note(survey: Survey, panel: Panel, region: Region) -> Text {
-  residues = survey.entries.count(entry => {
-    entry.belongs_to(panel) and entry.verdict is :inside(pair, _) and region.holds(panel.grid, pair)
-  })
-
+fn region_note(marks: [Mark], panel: Panel, region: Region) -> Text {
+  residues = marks.count(mark => not mark.is_outlier and region.holds(panel.grid, mark.pair))
   "{region.held.with_noun("reference", "references")}, {residues.with_noun("residue", "residues")}"
 }
 
-fn legend(survey: Survey, panel: Panel) -> Section {
+fn legend(marks: [Mark], panel: Panel) -> Section {
   var key = Section(Position { x: legend_left, y: frame.top - 8.0 })
   key.add_heading("Share of references")
   for rank, region in panel.regions {
@@ -145,7 +147,7 @@ fn legend(survey: Survey, panel: Panel) -> Section {
       "<rect x='{at.x - 8.0}' y='{at.y - 7.0}' width='16' height='14' fill='{fill}'/>"
     })
 
-    key.add_note(region_note(survey, panel, region))
+    key.add_note(region_note(marks, panel, region))
   }
 
   key.add_heading("Residues")
@@ -167,12 +169,13 @@ fn legend(survey: Survey, panel: Panel) -> Section {
 pub data Drawing { parts: Html, width: F64, bottom: F64 }
 
 pub fn draw(survey: Survey, panel: Panel) -> Drawing {
-  key = legend(survey, panel)
+  marks = marks_in(survey, panel)
+  key = legend(marks, panel)
   parts: Html = """
     {shading(panel)}
     {frame.axes(part_id(panel, "frame"))}
-    {outlier_labels(survey, panel)}
-    {marks(survey, panel)}
+    {outlier_labels(marks, panel)}
+    {draw_marks(marks, panel)}
     <g id="{part_id(panel, "legend")}">
     {key.parts}</g>
     """

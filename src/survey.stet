@@ -28,8 +28,6 @@ pub fn Verdict.reason_text(self) -> Text? {
 // `class` and `omega` are none if the references are pooled, or the residue is unusable.
 pub data Entry { residue: Residue, verdict: Verdict, class: Class? = none, omega: Angle? = none }
 
-pub fn Entry.belongs_to(self, panel: Panel) -> Bool { @class == panel.class }
-
 // `entries` are in the model's order.
 pub type Survey {
   pub readonly is_by_class: Bool,

@@ -45,6 +45,11 @@ pub type Panel {
 }
   claim is_in_order(@regions)
 
+// Finds the panel that judges a class, or the pooled one if `class` is none.
+pub fn panel_for(all_panels: [Panel], class: Class?) -> read Panel? {
+  all_panels.first_where(panel => panel.class == class)
+}
+
 pub spec fn is_right_size(region: Region, grid: Grid, references: [Pair]) -> Bool {
   references.count(pair => grid.density_at(pair) > region.level) * 10_000
     < region.share.units * references.size

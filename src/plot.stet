@@ -2,6 +2,7 @@
 import markup
 import ./frame { Position }
 import ./panel_view { Drawing }
+import ./panels { Panel, panel_for }
 import ./sections { Section, text_slack }
 import ./survey { Entry, Survey }
 import ./totals
@@ -13,6 +14,11 @@ const margin = 24.0
 const summary_baseline = 66.0
 const heading_baseline = frame.top - 14.0
 const heading_gap = 44.0  // From the line above a panel's heading to its own baseline.
+
+// The pooled panel has no heading, and no neighbor for its legend to keep clear of.
+fn draw_alone(survey: Survey, panel: Panel) -> Drawing {
+  Drawing { ..panel_view.draw(survey, panel), width: usual_width }
+}
 
 // Puts the classes' panels two across, below the line at `top`.
 fn draw_classes(survey: Survey, top: F64) -> Drawing {
@@ -74,11 +80,9 @@ fn page_width(title: Str, footer: Section, panels_width: F64) -> F64 {
 pub fn to_svg(survey: Survey, title: Str) -> Text {
   var header = Section(Position { x: frame.left, y: summary_baseline })
   for line in totals.lines(survey) { header.add_note(line) }
-  body = if survey.is_by_class {
-    draw_classes(survey, top: header.bottom)
-  } else {
-    // The single plot has no neighbor to keep clear of.
-    Drawing { ..panel_view.draw(survey, survey.panels[0]), width: usual_width }
+  body = match panel_for(survey.panels, class: none) {
+    some(pooled) => draw_alone(survey, pooled)
+    none => draw_classes(survey, top: header.bottom)
   }
 
   footer = draw_footer(survey, above: body)

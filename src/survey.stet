@@ -4,7 +4,7 @@ import ./angles { Angle, Pair }
 import ./backbone { Reason, Residue }
 import ./classes { Class }
 import ./density { Grid }
-import ./panels { Panel, References, Settings, is_right_size }
+import ./panels { Panel, References, Settings, is_right_size, panel_for }
 import ./regions { Region, Share, is_in_order }
 
 part proofs/survey
@@ -86,15 +86,15 @@ fn entry_at(model: [Residue], at: Size, all_panels: [Panel], is_by_class: Bool) 
     :unusable(reason) => return Entry { residue, verdict: :unusable(reason) }
   }
 
-  if not is_by_class {
-    return Entry { residue, verdict: judge(pair, all_panels[0]) }
+  var omega: Angle? = none, class: Class? = none
+  if is_by_class {
+    omega = backbone.omega_between(model[at - 1], residue)
+    class = classes.classify(residue, omega, model[at + 1])
   }
 
-  omega = backbone.omega_between(model[at - 1], residue)
-  class = classes.classify(residue, omega, model[at + 1])
-  verdict = match all_panels.first_where(panel => panel.class == class) {
+  verdict = match panel_for(all_panels, class) {
     some(panel) => judge(pair, panel)
-    none => :no_references(pair, class)
+    none => :no_references(pair, class else panic("pooled references always have a panel"))
   }
 
   Entry { residue, verdict, class, omega }

@@ -151,18 +151,28 @@ fn read_pair(row: Row) -> Pair? {
   Pair { phi: angle_cell(row, "phi"), psi: angle_cell(row, "psi") }
 }
 
-const no_pairs = "no angles follow the header"
+// Makes a reference from each row that has angles, and refuses a table that has none.
+fn read_rows_with_angles<T: Plain>(
+  text: Str,
+  columns: [Text],
+  to_reference: fn(Row, Pair) -> T fails BadTable,
+) -> List<T> {
+  var references = List<T>()
+  header_line = each_row(text, columns, [], row => {
+    if read_pair(row) is some(pair) { references.push(to_reference(row, pair)) }
+  })
+
+  if references.is_empty() {
+    fail BadTable { line: header_line, problem: "no angles follow the header" }
+  }
+
+  references
+}
 
 pub fn read_references(text: Str) -> List<Pair> {
   claim if succeeds { result.size > 0 }
 
-  var references = List<Pair>()
-  header_line = each_row(text, ["phi", "psi"], [], row => {
-    if read_pair(row) is some(pair) { references.push(pair) }
-  })
-
-  if references.is_empty() { fail BadTable { line: header_line, problem: no_pairs } }
-  references
+  read_rows_with_angles(text, ["phi", "psi"], (_, pair) => pair)
 }
 
 fn class_cell(row: Row) -> Class {
@@ -176,12 +186,7 @@ fn class_cell(row: Row) -> Class {
 pub fn read_class_references(text: Str) -> List<Reference> {
   claim if succeeds { result.size > 0 }
 
-  var references = List<Reference>()
-  header_line = each_row(text, ["phi", "psi", "class"], [], row => {
-    pair = read_pair(row) else return
-    references.push(Reference { class: class_cell(row), pair })
+  read_rows_with_angles(text, ["phi", "psi", "class"], (row, pair) => {
+    Reference { class: class_cell(row), pair }
   })
-
-  if references.is_empty() { fail BadTable { line: header_line, problem: no_pairs } }
-  references
 }

@@ -1,9 +1,9 @@
 // Angles on a circle, and the twist about a bond.
 import vectors { Vec3 }
 
-pub const per_degree = 100
-pub const half_turn = 180 * per_degree
-pub const full_turn = 360 * per_degree
+pub const hundredths_per_degree = 100
+pub const half_turn = 180 * hundredths_per_degree
+pub const full_turn = 360 * hundredths_per_degree
 
 // An angle in hundredths of a degree. It's rounded once, here, so the angle that's printed, the one
 // that's drawn and the one that's judged are the same number. 180 degrees is written as -180.
@@ -15,26 +15,31 @@ pub data Pair { phi: Angle, psi: Angle }
 // A position in angstroms.
 pub type Point = Vec3<F64>
 
+// Adds or takes away whole turns, until `amount` is at least `-half` and below `half`, which is
+// half a turn in the same units.
+fn within_half_turn(amount: Int, half: Int) -> Int {
+  turned = amount.floor_mod(2 * half)
+  if turned < half { turned } else { turned - 2 * half }
+}
+
 // Returns the angle that points the same way as this many hundredths of a degree.
 pub fn wrap(hundredths: Int) -> Angle {
   claim (result - hundredths).floor_mod(full_turn) == 0
 
-  turned = hundredths.floor_mod(full_turn)
-  if turned < half_turn { turned } else { turned - full_turn }
+  within_half_turn(hundredths, half_turn)
 }
 
 // A float may be on either side of a half such as 1.005. But below a full turn it's within a tenth
 // of a trillionth of a degree, so whole trillionths give back up to twelve decimals as written.
 const trillionths_per_degree = 1_000_000_000_000
-const per_hundredth = trillionths_per_degree / per_degree
+const trillionths_per_hundredth = trillionths_per_degree / hundredths_per_degree
 
 // Brings an angle into the range from -180 to 180 degrees, and only then rounds it, with halves
 // away from zero, so that its sign doesn't depend on how it was written.
 fn from_trillionths(trillionths: Int) -> Angle {
-  half = half_turn * per_hundredth
-  turned = trillionths.floor_mod(2 * half)
-  in_range = if turned < half { turned } else { turned - 2 * half }
-  wrap(in_range.sign() * ((in_range.abs() + per_hundredth / 2) / per_hundredth))
+  in_range = within_half_turn(trillionths, 180 * trillionths_per_degree)
+  hundredths = (in_range.abs() + trillionths_per_hundredth / 2) / trillionths_per_hundredth
+  wrap(in_range.sign() * hundredths)
 }
 
 pub proof fn a_full_turn_changes_nothing(first: Int, second: Int) {
@@ -47,7 +52,7 @@ pub fn from_degrees(degrees: F64) -> Angle {
   from_trillionths(trillionths else panic("callers check the range"))
 }
 
-pub fn to_degrees(angle: Angle) -> F64 { F64(angle) / F64(per_degree) }
+pub fn to_degrees(angle: Angle) -> F64 { F64(angle) / F64(hundredths_per_degree) }
 
 pub fn text(angle: Angle) -> Text { to_degrees(angle).to_fixed(2) }
 

@@ -1,5 +1,5 @@
 // Sorts residues into the classes that have references of their own.
-import ./angles { Angle, Pair, per_degree }
+import ./angles { Angle, Pair, hundredths_per_degree }
 import ./backbone { Residue }
 
 // These are in the order of the picture's panels.
@@ -48,6 +48,6 @@ pub fn classify(residue: Residue, omega: Angle?, next: Residue) -> Class {
     == (kind_of(residue) is :ile_val | :other and kind_of(next) is :proline)
   claim (result is :ile_val) == (kind_of(residue) is :ile_val and kind_of(next) is not :proline)
 
-  is_cis = omega is some(twist) and twist.abs() < 90 * per_degree
+  is_cis = omega is some(twist) and twist.abs() < 90 * hundredths_per_degree
   first_that_fits(kind_of(residue), is_cis, kind_of(next))
 }

@@ -51,6 +51,10 @@ pub fn Picture.group(self, id: Str) -> List<Tag> {
   @tags.filter(tag => tag.group == id and tag.name != "g")
 }
 
+pub fn Picture.texts(self, group_id: Str) -> List<Text> {
+  @group(group_id).filter(tag => tag.name == "text").map(tag => tag.text)
+}
+
 pub fn Picture.marks(self) -> List<Mark> {
   @group("marks").chunks(2).map(tags => {
     [path, title] = tags else panic("each mark has a tooltip")

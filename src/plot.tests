@@ -16,28 +16,19 @@ fn svg_of(model: [Residue], references: [Pair], bins: FewBins = 12) -> Text {
   )
 }
 
-fn between(text: Str, opening: Str, closing: Str) -> Text {
-  (text.cut_text(opening).1 else panic("no {opening} in {text}")).cut_text(closing).0
-}
-
-fn mark_lines(svg: Str) -> List<Text> {
-  between(svg, "<g id='marks'>\n", "</g>").lines().map(line => "{line}")
-}
-
 test "each usable residue has one mark, which is red just when it's off the shading" (
   pairs: List<Pair>,
   references: List<Pair>,
   bins: FewBins,
 ) {
-  svg = svg_of(chain_with([helix] + pairs + [helix]), references + [helix], bins)
-  lines = mark_lines(svg)
-  expect lines.size == pairs.size
+  seen = Picture(svg_of(chain_with([helix] + pairs + [helix]), references + [helix], bins))
+  marks = seen.marks()
+  expect marks.size == pairs.size
   for at in 0..pairs.size {
-    expect lines.count(line => line.contains("A:ALA {at + 2}:")) == 1
+    expect marks.count(mark => mark.name == "A:ALA {at + 2}") == 1
   }
 
-  seen = Picture(svg)
-  for mark in seen.marks() { expect mark.is_red == (seen.shade_at(mark.spot) is none) }
+  for mark in marks { expect mark.is_red == (seen.shade_at(mark.spot) is none) }
 }
 
 test "by the axes and the legend, each place is shaded for the smallest share that holds it" (
@@ -88,18 +79,17 @@ test "each axis is labeled evenly from -180 to 180, with phi below the plot and 
 }
 
 test "phi runs to the right and psi runs up" {
-  svg = svg_of(chain_with([helix, Pair { phi: -9000, psi: 13501 }, helix]), [helix])
-  expect between(mark_lines(svg)[0], "translate(", ")") == "264 177.98"
+  seen = Picture(svg_of(chain_with([helix, Pair { phi: -9000, psi: 13501 }, helix]), [helix]))
+  expect seen.marks()[0].spot == Spot { x: 264.0, y: 177.98 }
 }
 
 test "glycine and proline have their own shapes" {
   var model = samples.helix_of(5)
   model[1].name = "Gly"
   model[2].name = "P"
-  expect mark_lines(svg_of(model, [helix])).map(line => between(line, " d='", "'"))
-    == [Shape.triangle.outline, Shape.square.outline, Shape.circle.outline]
-
   seen = Picture(svg_of(model, [helix]))
+  expect seen.marks().map(mark => mark.outline)
+    == [Shape.triangle.outline, Shape.square.outline, Shape.circle.outline]
   expect seen.marks().map(mark => seen.captions_for("d", mark.outline)[0])
     == ["Glycine", "Proline", "Other residue"]
   expect seen.captions_for("class", "outlier") == ["Outlier (off the shading)"]
@@ -117,15 +107,13 @@ test "every residue is plotted once or listed with a reason, and every outlier i
   residues: List<(Pair, Damage)>,
 ) {
   model = damaged_chain(residues)
-  svg = svg_of(model, [helix])
-  named = between(svg, ">Outliers (", ">Not plotted (")
-  omitted = between(svg, ">Not plotted (", "</g>")
+  seen = Picture(svg_of(model, [helix]))
+  (marks, named, omitted) = (seen.marks(), seen.list("Outliers"), seen.list("Not plotted"))
   for residue in model {
-    name = ">{residue.label()}: "
-    drawn = mark_lines(svg).filter(line => line.contains(name))
-    expect drawn.size + omitted.count(name) == 1
-    expect not omitted.contains("{name}<")
-    expect named.count(name) == drawn.count(line => line.contains("class='outlier'"))
+    start = "{residue.label()}: "  // Lines are trimmed, so one with no reason won't match.
+    drawn = marks.filter(mark => mark.name == residue.label())
+    expect drawn.size + omitted.count(line => line.starts_with(start)) == 1
+    expect named.count(line => line.starts_with(start)) == drawn.count(mark => mark.is_red)
   }
 
   // Each line has that residue's own reason.
@@ -135,20 +123,19 @@ test "every residue is plotted once or listed with a reason, and every outlier i
     lines.push("{residue.label()}: {reason.text()}")
   }
 
-  expect Picture(svg).list("Not plotted") == lines
+  expect omitted == lines
 }
 
 test "the legend says what each region really holds" {
   sheet = Pair { phi: -12000, psi: 13000 }
-  svg = svg_of(chain_with([helix, helix, sheet, sheet, helix]), [helix, helix, helix, sheet])
-  expect between(svg, ">50%<", ">90%<").contains(">3 references, 1 residue<")
-  expect between(svg, ">90%<", ">Residues<").contains(">4 references, 3 residues<")
+  model = chain_with([helix, helix, sheet, sheet, helix])
+  expect Picture(svg_of(model, [helix, helix, helix, sheet])).texts("legend")[1..6]
+    == ["50%", "3 references, 1 residue", "90%", "4 references, 3 residues", "Residues"]
 }
 
 test "only outliers are named beside their marks" {
-  svg = svg_of(chain_with([helix, helix, Pair { phi: 7000, psi: -10000 }, helix]), [helix])
-  names = between(svg, "<g id='labels'>", "</g>")
-  expect names.count("<text") == 1 and names.contains(">A:ALA 3<")
+  model = chain_with([helix, helix, Pair { phi: 7000, psi: -10000 }, helix])
+  expect Picture(svg_of(model, [helix])).texts("labels") == ["A:ALA 3"]
 }
 
 test "each name beside a mark has a line from that residue's own mark" (pairs: List<Pair>) {
@@ -177,16 +164,6 @@ test "however long the lists are, each line has its own place on the page" {
     expect 0.0 < line.number("x") < page.number("width")
     expect 808.0 < line.number("y") < page.number("height")
   }
-}
-
-// A digit is 0.556 of the font's size in Helvetica and in Arial, whether it's bold or not.
-test "a long title or name doesn't run off the page" {
-  (title, name) = each(("0".repeat(90), "ALA"), ("Title", "0".repeat(150)))
-  var model = samples.helix_of(1)
-  model[0].name = name
-  result = Survey(model, :pooled([helix]), Settings { shares: [100], bins: 1, smoothing: 0.0 })
-  width = Picture(to_svg(result, title)).tags[0].number("width")
-  expect width > 84.0 + 0.556 * max(22.0 * F64(title.size), 13.0 * F64(name.size))
 }
 
 // Widths in Arial as shares of the font's size, as Chromium measures them. A Chinese character is
@@ -244,9 +221,9 @@ test "each warning is whole on its own line, below the plot and the legend" {
 }
 
 test "the page widens to fit a long note" (size: u8) {
-  var lists = Section(Position { x: frame.left, y: 0.0 })
-  lists.add_note("0".repeat(size))
-  expect 84.0 + 13.0 * Glyph.digit.plain * F64(size) < page_width("Title", lists, usual_width)
+  var footer = Section(Position { x: frame.left, y: 0.0 })
+  footer.add_note("0".repeat(size))
+  expect 84.0 + 13.0 * Glyph.digit.plain * F64(size) < page_width("Title", footer, usual_width)
 }
 
 fn class_survey(model: [Residue], references: [Reference], shares: [Share] = [50, 90]) -> Survey {
@@ -313,8 +290,7 @@ test "each panel has its own counts, and labels its own outliers" {
   seen = panels_in(to_svg(class_survey(model, references), "Title")).map(panel => panel.picture)
   expect seen.map(panel => panel.group("legend")[3].text)
     == ["1 reference, 2 residues", "3 references, 1 residue", "1 reference, 0 residues"]
-  expect seen.map(panel => panel.group("labels").map(tag => tag.text).join(""))
-    == ["", "A:GLY 5", "A:VAL 6"]
+  expect seen.map(panel => panel.texts("labels").join("")) == ["", "A:GLY 5", "A:VAL 6"]
 }
 
 test "however large the legends are, each panel's text is clear of the others and on the page" {

@@ -5,7 +5,7 @@ import ./panel_view { Shape }
 import ./panels { Settings }
 import ./picture { Picture, Spot, numbers_in, panels_in }
 import ./regions { Share }
-import ./samples { Amino, Damage, chain_with, damaged_chain, helix, peptide_with }
+import ./samples { Amino, Damage, chain_with, damaged_chain, helix, peptide_with, sheet, strained }
 
 type FewBins = Int where 1 <= it <= 24
 
@@ -127,14 +127,13 @@ test "every residue is plotted once or listed with a reason, and every outlier i
 }
 
 test "the legend says what each region really holds" {
-  sheet = Pair { phi: -12000, psi: 13000 }
   model = chain_with([helix, helix, sheet, sheet, helix])
   expect Picture(svg_of(model, [helix, helix, helix, sheet])).texts("legend")[1..6]
     == ["50%", "3 references, 1 residue", "90%", "4 references, 3 residues", "Residues"]
 }
 
 test "only outliers are named beside their marks" {
-  model = chain_with([helix, helix, Pair { phi: 7000, psi: -10000 }, helix])
+  model = chain_with([helix, helix, strained, helix])
   expect Picture(svg_of(model, [helix])).texts("labels") == ["A:ALA 3"]
 }
 
@@ -154,7 +153,7 @@ test "each name beside a mark has a line from that residue's own mark" (pairs: L
 
 test "however long the lists are, each line has its own place on the page" {
   size = each(1, 2, 50, 301)
-  var model = chain_with(List.filled(2 * size, Pair { phi: 7000, psi: -10000 }))
+  var model = chain_with(List.filled(2 * size, strained))
   for edit residue in model[size..] { residue.atoms.ca = none }
   seen = Picture(svg_of(model, [helix]))
   (page, lines) = (seen.tags[0], seen.group("lists"))
@@ -283,7 +282,6 @@ test "each residue is drawn once in its class's panel, and is red just when it's
 }
 
 test "each panel has its own counts, and labels its own outliers" {
-  strained = Pair { phi: 7000, psi: -10000 }
   model =
     peptide_with([(:ala, helix), (:ala, helix), (:gly, helix), (:gly, strained), (:val, strained)])
   references = one_for_each([:general, :glycine, :glycine, :ile_val, :glycine])

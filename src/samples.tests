@@ -1,4 +1,4 @@
-// Models for the tests of several modules.
+// Angles and models for the tests of several modules.
 import vectors { vec3 }
 import ./angles { Angle, Pair, Point }
 import ./backbone { Atoms, Residue }
@@ -31,6 +31,8 @@ pub fn chain_with(pairs: [Pair], omega: Angle = -18000) -> List<Residue> {
 }
 
 pub const helix = Pair { phi: -6000, psi: -4500 }
+pub const sheet = Pair { phi: -12000, psi: 13000 }
+pub const strained = Pair { phi: 7000, psi: -10000 }
 
 pub fn helix_of(size: Size) -> List<Residue> { chain_with(List.filled(size, helix)) }
 

@@ -1,8 +1,5 @@
 import ./classes { Reference }
-import ./samples { Amino, chain_with, helix, peptide_with }
-
-const sheet = Pair { phi: -12000, psi: 13000 }
-const strained = Pair { phi: 7000, psi: -10000 }
+import ./samples { Amino, chain_with, helix, peptide_with, sheet, strained }
 
 fn survey_of(pairs: [Pair], references: [Pair]) -> Survey {
   settings = Settings { shares: [100, 50, 100], bins: 36, smoothing: 10.0 }

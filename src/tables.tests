@@ -8,8 +8,9 @@ fn glycine() -> Residue {
   Residue { chain: "A", number: "52A", name: "GLY", atoms }
 }
 
-fn model_problem(text: Str) -> Text {
-  _ = read_model(text) catch e { return "{e.line}: {e.problem}" }
+// Returns the line and the problem if `reader` refuses the table, and otherwise "accepted".
+fn outcome<T: Owned>(reader: fn(Str) -> T fails BadTable, text: Str) -> Text {
+  _ = reader(text) catch e { return "{e.line}: {e.problem}" }
   "accepted"
 }
 
@@ -104,9 +105,12 @@ test "a line break in any cell is refused, with the line where its row starts" (
   }
 
   separator: csv.Separator = each(',', '\t', ';')
-  expect model_problem(with_extras(header, row, extras, separator)) == problem
-  expect reference_problem(with_extras("phi,psi", "1,2", extras, separator)) == problem
-  expect class_problem(with_extras("phi,psi,class", "1,2,general", extras, separator)) == problem
+  expect outcome(read_model, with_extras(header, row, extras, separator)) == problem
+  expect outcome(read_references, with_extras("phi,psi", "1,2", extras, separator)) == problem
+  expect outcome(
+    read_class_references,
+    with_extras("phi,psi,class", "1,2,general", extras, separator),
+  ) == problem
 }
 
 // What a person might type as a note, with no thought for CSV's rules.
@@ -129,9 +133,14 @@ test "a table that's accepted has a row for every line, whatever its notes say" 
     pairs.add("1,{note.text},2,general\n")
   }
 
-  if model_problem(model) == "accepted" { expect read_model(model).size == notes.size }
-  if reference_problem(pairs) == "accepted" { expect read_references(pairs).size == notes.size }
-  if class_problem(pairs) == "accepted" { expect read_class_references(pairs).size == notes.size }
+  if outcome(read_model, model) == "accepted" { expect read_model(model).size == notes.size }
+  if outcome(read_references, pairs) == "accepted" {
+    expect read_references(pairs).size == notes.size
+  }
+
+  if outcome(read_class_references, pairs) == "accepted" {
+    expect read_class_references(pairs).size == notes.size
+  }
 }
 
 test "a line break is reported before any mistake that it causes" {
@@ -142,17 +151,18 @@ test "a line break is reported before any mistake that it causes" {
     ("phi,psi\r\n1,\"2\r\n\"\r\n", 2),           // It would be trimmed.
     ("phi,psi,a\n,,\"\n1,2,\"\n3,4,x\n", 2),     // Its row would be skipped.
   )
-  expect reference_problem(text.replace(",", each(",", "\t", ";"))) == "{line}: {several_lines}"
+  expect outcome(read_references, text.replace(",", each(",", "\t", ";")))
+    == "{line}: {several_lines}"
 }
 
 test "a column that's used can't be given twice" {
   name = each("chain", "name", "CA_X", " c_z")
-  expect model_problem(header.replace("\n", ",{name}\n") + row.replace("\n", ",1\n"))
+  expect outcome(read_model, header.replace("\n", ",{name}\n") + row.replace("\n", ",1\n"))
     == "1: two columns have the same name"
 }
 
 test "a row has just as many cells as the header" {
-  expect model_problem(header + each(row.replace("\n", ",\n"), row.replace(",-9.5", "")))
+  expect outcome(read_model, header + each(row.replace("\n", ",\n"), row.replace(",-9.5", "")))
     == "2: a row has a different number of cells than the header"
 }
 
@@ -162,18 +172,18 @@ test "an atom with three empty cells is missing" {
 }
 
 test "a mistake in a model is reported with its line" {
-  expect model_problem(header) == "1: no residues follow the header"
-  expect model_problem("").starts_with("1: the header lacks number, name, n_x")
-  expect model_problem(header.replace("ca_y", "y") + row) == "1: the header lacks ca_y"
-  expect model_problem(header + row.replace("GLY", "")) == "2: name is empty"
-  expect model_problem(header + row.replace(",4,", ",,")) == "2: ca_x is empty"
-  expect model_problem(header + row.replace("8", each("x", "nan", "inf", "1e999")))
+  expect outcome(read_model, header) == "1: no residues follow the header"
+  expect outcome(read_model, "").starts_with("1: the header lacks number, name, n_x")
+  expect outcome(read_model, header.replace("ca_y", "y") + row) == "1: the header lacks ca_y"
+  expect outcome(read_model, header + row.replace("GLY", "")) == "2: name is empty"
+  expect outcome(read_model, header + row.replace(",4,", ",,")) == "2: ca_x is empty"
+  expect outcome(read_model, header + row.replace("8", each("x", "nan", "inf", "1e999")))
     == "2: c_y isn't a number"
-  expect model_problem(header + row + "A,53,GLY\n").starts_with("3: ")
+  expect outcome(read_model, header + row + "A,53,GLY\n").starts_with("3: ")
 }
 
 test "a residue can't be given twice, but two chains may share a number" {
-  expect model_problem(header + row + "\n" + row)
+  expect outcome(read_model, header + row + "\n" + row)
     == "4: A:GLY 52A has the same chain and number as line 2"
   expect read_model(header + row + row.replace("A,52A", "B,52A")).size == 2
 }
@@ -184,13 +194,8 @@ test "a damaged model is read or refused" (position: u16, new_byte: u8?) {
   if new_byte is some(byte) { input[index] = byte } else { input.truncate(index) }
   _ = tasks.isolated(
     limits: tasks.Limits { cpu: :total(1s), memory: 1 << 28 },
-    () => model_problem(input.utf8_lossy()).size,
+    () => outcome(read_model, input.utf8_lossy()).size,
   )
-}
-
-fn reference_problem(text: Str) -> Text {
-  _ = read_references(text) catch e { return "{e.line}: {e.problem}" }
-  "accepted"
 }
 
 test "references read back as they were written" (first: Pair, others: List<Pair>) {
@@ -243,21 +248,21 @@ test "a reference's rounding doesn't depend on how it's spelled" {
 }
 
 test "a mistake in the references is reported with its line" {
-  expect reference_problem("phi,psi\n") == "1: no angles follow the header"
-  expect reference_problem("-60,-45\n") == "1: the header lacks phi, psi"
-  expect reference_problem("phi,psi\n-60,\n") == "2: psi is empty"
-  expect reference_problem("phi,psi\n1,2\n{each("360", "-360", "999", "1e300")},0\n")
+  expect outcome(read_references, "phi,psi\n") == "1: no angles follow the header"
+  expect outcome(read_references, "-60,-45\n") == "1: the header lacks phi, psi"
+  expect outcome(read_references, "phi,psi\n-60,\n") == "2: psi is empty"
+  expect outcome(read_references, "phi,psi\n1,2\n{each("360", "-360", "999", "1e300")},0\n")
     .starts_with("3: phi must be above -360 and below 360")
 }
 
-expect reference_problem("\n\nphi,psi\n") == "3: no angles follow the header"
+expect outcome(read_references, "\n\nphi,psi\n") == "3: no angles follow the header"
 
 test "blank lines above a table move any mistake down by as many lines" (blanks: u8) {
   above = "\n".repeat(blanks)
   (model, model_line) = each((header, 1), ("x\n", 1), (header + "A\n", 2), (header + row + row, 3))
   (pairs, pairs_line) = each(("phi,psi\n", 1), ("\"\n", 1), ("phi,psi\n1,2\n3,x\n", 3))
-  expect model_problem(above + model).starts_with("{model_line + blanks}: ")
-  expect reference_problem(above + pairs).starts_with("{pairs_line + blanks}: ")
+  expect outcome(read_model, above + model).starts_with("{model_line + blanks}: ")
+  expect outcome(read_references, above + pairs).starts_with("{pairs_line + blanks}: ")
 }
 
 test "a reference row with neither angle is skipped" (first: Pair, others: List<Pair?>) {
@@ -273,14 +278,9 @@ test "a reference row with neither angle is skipped" (first: Pair, others: List<
 }
 
 test "a reference row with one angle is refused, and so is a table with no pair left" {
-  expect reference_problem("phi,psi\n1,2\n,\n3,\n") == "4: psi is empty"
-  expect reference_problem("phi,psi\n1,2\n,\n,4\n") == "4: phi is empty"
-  expect reference_problem("phi,psi\n,\n,\n") == "1: no angles follow the header"
-}
-
-fn class_problem(text: Str) -> Text {
-  _ = read_class_references(text) catch e { return "{e.line}: {e.problem}" }
-  "accepted"
+  expect outcome(read_references, "phi,psi\n1,2\n,\n3,\n") == "4: psi is empty"
+  expect outcome(read_references, "phi,psi\n1,2\n,\n,4\n") == "4: phi is empty"
+  expect outcome(read_references, "phi,psi\n,\n,\n") == "1: no angles follow the header"
 }
 
 test "references read back with their classes, in any letter case" (
@@ -298,24 +298,24 @@ test "references read back with their classes, in any letter case" (
 
 test "a class that's empty or unknown is reported with its line" {
   start = "phi,psi,class\n-63,-42,general\n,,\n"
-  expect class_problem(start + "-65,145, \n") == "4: class is empty"
-  expect class_problem(start + "-65,145,{each("proline", "ile_val", "GLY")}\n")
+  expect outcome(read_class_references, start + "-65,145, \n") == "4: class is empty"
+  expect outcome(read_class_references, start + "-65,145,{each("proline", "ile_val", "GLY")}\n")
     == "4: class must be one of general, glycine, ile-val, pre-proline, trans-proline, cis-proline"
 }
 
 test "the class column is needed just once, unless classes aren't read" {
-  expect class_problem("phi,psi\n-63,-42\n".replace(",", each(",", "\t", ";")))
+  expect outcome(read_class_references, "phi,psi\n-63,-42\n".replace(",", each(",", "\t", ";")))
     == "1: the header lacks class"
 
   twice = "phi,psi,class,Class\n1,2,,coil\n"
-  expect class_problem(twice) == "1: two columns have the same name"
-  expect reference_problem(twice) == "accepted"
+  expect outcome(read_class_references, twice) == "1: two columns have the same name"
+  expect outcome(read_references, twice) == "accepted"
 }
 
 test "a row with neither angle is skipped, whatever its class" {
   skipped = "phi,psi,class\n,,{each("", "glycine", "coil")}\n"
   expect read_class_references(skipped + "1,2,general\n")
     == [Reference { class: :general, pair: Pair { phi: 100, psi: 200 } }]
-  expect class_problem(skipped) == "1: no angles follow the header"
-  expect class_problem(skipped + "1,,general\n") == "3: psi is empty"
+  expect outcome(read_class_references, skipped) == "1: no angles follow the header"
+  expect outcome(read_class_references, skipped + "1,,general\n") == "3: psi is empty"
 }

@@ -1,10 +1,7 @@
 import ./angles { Pair }
 import ./classes { Reference }
 import ./panels { Settings }
-import ./samples { Amino, helix, peptide_with }
-
-const sheet = Pair { phi: -12000, psi: 13000 }
-const strained = Pair { phi: 7000, psi: -10000 }
+import ./samples { Amino, helix, peptide_with, sheet, strained }
 
 // A helix is within 50% for the general class, and a sheet for glycine. Both are within 99.5%.
 fn totals_of(residues: [(Amino, Pair)]) -> List<Text> {

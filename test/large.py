@@ -9,6 +9,8 @@ import sys
 from pathlib import Path
 from xml.etree import ElementTree
 
+from regions import shaded_cells
+
 BINS, SHARES = 1440, [99.5, 80]
 generator = Path(__file__).resolve().parent.parent / "examples" / "generate.py"
 subprocess.run([sys.executable, generator, "50000", "500000"], check=True)
@@ -38,17 +40,12 @@ def twist(*atoms):
     return math.copysign(math.degrees(2 * math.asin(min(chord / 2, 1))), hand)
 
 
-def shaded_cells(path):
-    boxes = [map(int, box) for box in re.findall(r"M(\d+) (\d+)H(\d+)v1H\1z", path.get("d"))]
-    return {(x, BINS - 1 - y) for start, y, end in boxes for x in range(start, end)}
-
-
 def cell_of(pair):
     return tuple((round(angle * 100) + 18000) % 36000 * BINS // 36000 for angle in pair)
 
 
 # Each region holds its share of the references, and hardly more.
-regions = [shaded_cells(path) for path in svg.findall(".//*[@class='region']")]
+regions = shaded_cells(svg, BINS)
 references = [cell_of([float(row["phi"]), float(row["psi"])]) for row in rows("references.csv")]
 assert len(regions) == len(SHARES)
 for share, cells in zip(SHARES, regions):

@@ -3,12 +3,13 @@
 import csv
 import math
 import os
-import re
 import subprocess
 from collections import Counter
 from fractions import Fraction
 from pathlib import Path
 from xml.etree import ElementTree
+
+from regions import shaded_cells
 
 examples = Path(__file__).resolve().parent.parent / "examples"
 with open(examples / "references.csv") as file:
@@ -31,8 +32,8 @@ def densities(cells, bins, smoothing):
     return grid
 
 
-def count_outliers(falling, level):
-    """Words the count of the references that the others alone leave below the level."""
+def sparse_warning(falling, level):
+    """Returns the warning that counts the references the others alone leave below the level."""
     outliers, total = sum(density - 65536 ** 2 < level for density in falling), len(falling)
     hundredths = math.floor(Fraction(10000 * outliers, total) + Fraction(1, 2))
     return (f"Warning: judged by the others alone, {hundredths / 100:.2f}% of the references "
@@ -46,21 +47,19 @@ def check(pairs, options, bins, smoothing, shares, is_warned):
     command += options.split()
     run = subprocess.run(command, check=True, capture_output=True, encoding="utf-8")
     svg = ElementTree.parse("plot.svg")
-    paths = svg.findall(".//*[@class='region']")
+    regions = shaded_cells(svg, bins)
 
     cells = [tuple(math.floor((Fraction(angle) + 180) % 360 * bins / 360) for angle in pair)
              for pair in pairs]
     grid = densities(cells, bins, smoothing)
     falling = sorted((grid[y][x] for x, y in cells), reverse=True)
     levels = [falling[math.ceil(Fraction(share) * len(cells) / 100) - 1] for share in shares]
-    assert len(paths) == len(shares)
-    for share, level, path in zip(shares, levels, reversed(paths)):
+    assert len(regions) == len(shares)
+    for share, level, drawn in zip(shares, levels, reversed(regions)):
         expected = {(x, y) for y, row in enumerate(grid) for x in range(bins) if row[x] >= level}
-        boxes = [map(int, box) for box in re.findall(r"M(\d+) (\d+)H(\d+)v1H\1z", path.get("d"))]
-        drawn = {(x, bins - 1 - y) for start, y, end in boxes for x in range(start, end)}
         assert drawn == expected, (options, share, sorted(drawn ^ expected)[:5])
 
-    warnings = [count_outliers(falling, levels[-1])] if is_warned else []
+    warnings = [sparse_warning(falling, levels[-1])] if is_warned else []
     assert run.stderr.splitlines()[1:] == warnings, (options, run.stderr, warnings)
     assert [note.text for note in svg.findall("*[@id='lists']/*[@class='note']")] == warnings
 

@@ -4,9 +4,9 @@ import ./picture { Picture }
 import ./plot
 import ./samples { Damage, damaged_chain, helix }
 
-fn rows_of(table: Str) -> List<List<Text>> {
+fn rows_of(listing: Str) -> List<List<Text>> {
   columns = ["chain", "number", "name", "phi", "psi", "status", "region", "reason"]
-  var reader = csv.named_reader(table, ','), rows = List<List<Text>>()
+  var reader = csv.named_reader(listing, ','), rows = List<List<Text>>()
   while reader.next() {
     rows.push(columns.map(column => "{reader.get(column) else panic("there's no {column}")}"))
   }
@@ -14,7 +14,7 @@ fn rows_of(table: Str) -> List<List<Text>> {
   rows
 }
 
-test "the table has a row for each residue, which says what the picture shows" (
+test "the listing has a row for each residue, which says what the picture shows" (
   residues: List<(Pair, Damage)>,
   references: List<Pair>,
 ) {

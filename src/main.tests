@@ -9,7 +9,7 @@ import ./command/scenes { with_crambin, with_inputs }
 const golden_model: Str = embed "golden/model.csv"
 const golden_references: Str = embed "golden/references.csv"
 const golden_plot: Str = embed "golden/plot.svg"
-const golden_table: Str = embed "golden/table.csv"
+const golden_listing: Str = embed "golden/listing.csv"
 
 test "a real protein's angles are printed or saved" with scenarios {
   with_crambin(() => {
@@ -21,7 +21,7 @@ test "a real protein's angles are printed or saved" with scenarios {
   })
 }
 
-test "the result is a picture unless a table is asked for" with scenarios {
+test "the result is a picture unless a listing is asked for" with scenarios {
   with_crambin(() => {
     result = run_command("model refs --bins 36 --title 'Crambin & co'")
     expect result.exit_code == 0 and result.stderr == crambin_messages
@@ -31,11 +31,11 @@ test "the result is a picture unless a table is asked for" with scenarios {
   })
 }
 
-test "a model with every kind of fault gives the known picture and table" with scenarios {
+test "a model with every kind of fault gives the known picture and listing" with scenarios {
   with_inputs(golden_model, golden_references, () => {
     command = "model refs --bins 10 --smoothing 25 --shares 40,65,90"
     expect run_command(command).stdout == golden_plot
-    expect run_command("{command} --csv").stdout == golden_table
+    expect run_command("{command} --csv").stdout == golden_listing
   })
 }
 

@@ -1,4 +1,4 @@
-// Judges every residue of a model against the references. The picture and the table are both made
+// Judges every residue of a model against the references. The picture and the listing are both made
 // from one Survey, so they can't disagree.
 import ./angles { Angle, Pair }
 import ./backbone { Reason, Residue }

@@ -14,11 +14,13 @@ subprocess.run([sys.executable, generator, "--classes", "50000", "180000"], chec
 
 
 def run(references, *options):
-    """Returns the table's rows, the picture and the lines on standard error."""
+    """Returns the listing's rows, the picture and the lines on standard error."""
     command = [os.environ["PROGRAM"], "model.csv", references, *options]
-    table, plot = (subprocess.run(command + more, check=True, capture_output=True, encoding="utf-8")
-                   for more in [["--csv"], []])
-    rows = list(csv.DictReader(table.stdout.splitlines()))
+    listing, plot = (
+        subprocess.run(command + more, check=True, capture_output=True, encoding="utf-8")
+        for more in [["--csv"], []]
+    )
+    rows = list(csv.DictReader(listing.stdout.splitlines()))
     return rows, ElementTree.fromstring(plot.stdout), plot.stderr.splitlines()
 
 

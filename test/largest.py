@@ -23,8 +23,8 @@ def counts(model, references, options, panels):
     residues, pairs = [[int(number.replace(b",", b"")) for number in each] for each in found]
     assert len(residues) == 4 + 2 * panels and len(pairs) == 3 * panels
     assert svg.count(b"</title></path>") == residues[1]
-    table = Path("plot.csv").read_bytes()
-    assert table.count(b"\n") == 1 + residues[0] and table.count(b",outlier,") == residues[2]
+    listing = Path("plot.csv").read_bytes()
+    assert listing.count(b"\n") == 1 + residues[0] and listing.count(b",outlier,") == residues[2]
     return residues, pairs
 
 

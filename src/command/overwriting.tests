@@ -14,7 +14,7 @@ fn kept(name: Str) -> CommandResult {
   CommandResult { exit_code: 2, stderr }
 }
 
-// What a file at the table's name is made of.
+// What a file at the listing's name is made of.
 type Scrap = header | class_columns | line_feed | carriage_return | coordinates | byte(u8)
 
 fn Scrap.bytes(self) -> List<u8> {
@@ -36,7 +36,7 @@ test "an input is never overwritten" with scenarios {
   })
 }
 
-test "if the table would overwrite an input, neither file is saved" with scenarios {
+test "if the listing would overwrite an input, neither file is saved" with scenarios {
   name = each("model", "./refs")
   with_files([("model.csv", crambin), ("refs.csv", crambin_references)], () => {
     expect run_command("model.csv refs.csv -o {name}.svg --with-csv")
@@ -54,7 +54,7 @@ test "an earlier result isn't replaced while it serves as the references" with s
   })
 }
 
-test "a table with classes replaces the one from an earlier round" with scenarios {
+test "a listing with classes replaces the one from an earlier round" with scenarios {
   model = """
     chain,number,name,n_x,n_y,n_z,ca_x,ca_y,ca_z,c_x,c_y,c_z
     A,1,MET,2.087,-0.913,0.766,3.537,-1.049,0.823,4.103,-1.492,-0.522
@@ -117,7 +117,7 @@ test "an earlier result with classes is replaced by one without" with scenarios 
   })
 }
 
-test "the table replaces only a file that's empty or begins with a line that's a header" (
+test "the listing replaces only a file that's empty or begins with a line that's a header" (
   scraps: List<Scrap>,
 ) with scenarios {
   start = each("", results_header, "{results_header},class,omega")
@@ -180,7 +180,7 @@ test "a plot of part of a model doesn't cost the whole model its coordinates" wi
   })
 }
 
-test "whatever fails, the table is never saved over coordinates" with scenarios {
+test "whatever fails, the listing is never saved over coordinates" with scenarios {
   with_crambin(() => {
     write_file("plot.csv", crambin)
     result = simulate(() => run_command("model refs --bins 36 -o plot.svg --with-csv"))

@@ -39,7 +39,7 @@ test "--with-csv saves what two runs would have made, and reports once" with sce
   })
 }
 
-test "only a final .svg is changed in the table's name" with scenarios {
+test "only a final .svg is changed in the listing's name" with scenarios {
   (out, beside) = each(
     ("plot.sVg", "plot.csv"),
     ("a.svg.svg", "a.svg.csv"),
@@ -62,7 +62,7 @@ test "only a final .svg is changed in the table's name" with scenarios {
   })
 }
 
-test "the table that's saved beside a picture serves as references" with scenarios {
+test "the listing that's saved beside a picture serves as references" with scenarios {
   first_listed = """
     chain,number,name,phi,psi,status,region,reason
     A,1,MET,,,not plotted,,"first in its chain, so it has no phi"
@@ -136,7 +136,7 @@ test "whatever fails, the saved file is the old one or the new one" with scenari
   })
 }
 
-test "whatever fails, each file is whole, and the table is never the newer" with scenarios {
+test "whatever fails, each file is whole, and the listing is never the newer" with scenarios {
   with_crambin(() => {
     command = "model refs --bins 36"
     drawn = run_command(command).stdout
@@ -145,10 +145,10 @@ test "whatever fails, each file is whole, and the table is never the newer" with
     result = simulate(() => run_command("{command} -o plot.svg --with-csv"))
 
     is_picture_new = read_file("plot.svg") == drawn
-    is_table_new = read_file("plot.csv") == crambin_listing
+    is_listing_new = read_file("plot.csv") == crambin_listing
     expect is_picture_new or read_file("plot.svg") == "earlier"
-    expect is_table_new or read_file("plot.csv") == earlier_results
-    if is_table_new { expect is_picture_new }
-    if result.exit_code == 0 { expect is_table_new }
+    expect is_listing_new or read_file("plot.csv") == earlier_results
+    if is_listing_new { expect is_picture_new }
+    if result.exit_code == 0 { expect is_listing_new }
   })
 }

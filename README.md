@@ -1,53 +1,33 @@
 # rama
 
-Makes a Ramachandran plot of a protein model, as an SVG picture. It computes phi and psi from the
-backbone atoms, smooths your reference angles on a grid whose opposite edges are joined, and shades
-the densest regions that hold chosen shares of them. A residue off the shading is an outlier, and is
-drawn in red and named. A residue that can't be plotted is listed below the plot, with the reason.
+rama is a command that helps structural biologists check a protein model. It draws the model's
+Ramachandran plot as an SVG picture, and names the residues whose shape is unusual.
 
-    stet build    # writes tmp/main
+A protein is a chain of residues, and each has three backbone atoms: N, CA and C. The chain's twist
+about a residue's N-CA bond is called phi (φ), and its twist about the CA-C bond is psi (ψ). Real
+proteins keep to a few combinations of the two, so a residue far from those may be a mistake.
+
+You give rama the atoms' positions, and a set of references, which are pairs of phi and psi from
+structures that you trust. It plots each residue with phi across and psi up. Beneath those marks, it
+shades the densest regions that hold chosen shares of the references, after smoothing them on a grid
+whose opposite edges are joined. A residue that's off the shading is an outlier.
+
+## Making a plot
+From the project's top folder, build the command as tmp/main, and give it a model and references.
+
+    stet build
     tmp/main examples/model.csv examples/references.csv -o tmp/plot.svg
-    tmp/main examples/model.csv examples/references.csv --shares 90,98 --smoothing 10 --csv
+
+It saves the picture, and prints a summary on standard error, followed by any warnings.
+
+    177 residues: 170 plotted, including 9 outliers, and 7 not plotted
+
+Open tmp/plot.svg in a browser. Each outlier is drawn in red and named. A residue that can't be
+plotted, such as one at the end of a chain, is listed below the plot with the reason.
 
 The examples are made up, by examples/generate.py. Don't judge a real model by those references.
 
-| Option | What it does | Default |
-|-|-|-|
-| `-o FILE` | Saves the result | It's printed |
-| `--csv` | Makes a table of each residue's angles and verdict, in place of the picture | |
-| `--with-csv` | Saves that table too, beside the picture. It needs `-o`, and can't be used with `--csv` | |
-| `--classes` | Judges each class of residue by its own references, in its own panel | |
-| `--title TEXT` | Sets the picture's heading | Ramachandran plot |
-| `--shares LIST` | The percentages of the references to shade | 50,90,98,99.8 |
-| `--smoothing DEGREES` | The standard deviation of the Gaussian, from 0 to 180 | 8 |
-| `--bins N` | The number of cells along each side, from 1 to 1440 | 360 |
-
-A summary goes to standard error, and then any totals and warnings. The exit code is 0 even if there
-are outliers or warnings, 1 for a mistake in a table, 2 for a wrong option, an unreadable file or an
-output that's one of the inputs or mustn't be replaced, and 3 if a result couldn't be written.
-If standard error is sent to one of the inputs, as with `2>> model.csv`, the exit code is 2, and
-nothing is printed or saved.
-
-## The picture and the table from one run
-This saves tmp/plot.svg, and then tmp/plot.csv, which holds just what `--csv` would print.
-
-    tmp/main examples/model.csv examples/references.csv -o tmp/plot.svg --with-csv
-
-A final `.svg`, in any letter case, is changed to `.csv`, and any other name has `.csv` added, so
-`-o round3.2` gives round3.2.csv. The table never takes another name.
-
-It replaces a file only if that's empty, or is an earlier result: one whose first line is exactly a
-header that `--csv` prints, with or without `--classes`. Any other file is kept, even through a link,
-and so is an input, or a file that can't be read. So with the model in model.csv,
-`-o model.svg --with-csv` is refused with exit code 2, even if the model is read through a pipe.
-The header has to match byte for byte. A result that a spreadsheet has saved again, with CR LF or a
-byte-order mark, may hold your own edits, so it's kept.
-
-That saves neither file, and nor does a wrong option or a mistake in an input. If the table can't be
-written, as when a folder or a pipe has its name, the new picture stays, and any table beside it may
-be an earlier run's.
-
-## The tables
+## The two input tables
 Both have a header, and cells separated by commas, tabs or semicolons. Columns may be in any order,
 and extra ones are ignored. A cell may be quoted, but a table is refused if any cell holds a line
 break, even in the header or an extra column. Two ditto marks (`"`) would otherwise hide the rows
@@ -79,12 +59,54 @@ A row whose phi and psi are both empty is skipped, so the results of `--csv` can
     -63.1,-42.5
     -120.4,138.0
 
+## Options
+| Option | What it does | Default |
+|-|-|-|
+| `-o FILE` | Saves the result | It's printed |
+| `--csv` | Lists each residue's angles and verdict as CSV, in place of the picture | |
+| `--with-csv` | Saves that CSV too, beside the picture. It needs `-o`, and can't be used with `--csv` | |
+| `--classes` | Judges each class of residue by its own references, in its own panel | |
+| `--title TEXT` | Sets the picture's heading | Ramachandran plot |
+| `--shares LIST` | The percentages of the references to shade | 50,90,98,99.8 |
+| `--smoothing DEGREES` | The standard deviation of the Gaussian, from 0 to 180 | 8 |
+| `--bins N` | The number of cells along each side, from 1 to 1440 | 360 |
+
+## The results as CSV
+With `--csv`, you get a row for each residue, in the model's order.
+
+    tmp/main examples/model.csv examples/references.csv --csv
+
+Here are its header and three of its rows.
+
+    chain,number,name,phi,psi,status,region,reason
+    A,1,ILE,,,not plotted,,"first in its chain, so it has no phi"
+    A,2,PHE,-62.46,-51.37,inside,50%,
+    A,11,GLY,40.55,159.97,outlier,,
+
+| Column | What it holds |
+|-|-|
+| `chain`, `number`, `name` | The residue, as the model gives it |
+| `phi`, `psi` | Its angles in degrees, from -180 to below 180, if it has both |
+| `status` | Its verdict, which is `inside`, `outlier` or `not plotted` |
+| `region` | The smallest share whose region holds it, if it's inside |
+| `reason` | Why it isn't plotted, if it isn't |
+| `class`, `omega` | Its class, and its omega in degrees. Only `--classes` adds these two |
+
+With `--with-csv`, one run makes both results. This saves tmp/plot.svg, and then tmp/plot.csv.
+
+    tmp/main examples/model.csv examples/references.csv -o tmp/plot.svg --with-csv
+
+A final `.svg`, in any letter case, is changed to `.csv`, and any other name has `.csv` added, so
+`-o round3.2` gives round3.2.csv. The CSV never takes another name.
+
 ## Classes
 With `--classes`, each class of residue has its own references, grid, regions, warnings and panel.
 This example has all six. Its 1,500 references for each are too few for the default 99.8%.
 
     tmp/main examples/classes/model.csv examples/classes/references.csv --classes \
       --shares 50,90,98,99.5 -o tmp/classes.svg
+
+Totals then follow the summary, before any warnings.
 
     177 residues: 170 plotted, including 6 outliers, and 7 not plotted
     Within 50%: 44.71% of the plotted residues (76 of 170)
@@ -113,12 +135,16 @@ no references isn't plotted. The CSV gains the columns `class` and `omega`.
 
 **To make references from models that you trust,** join their results under one header. A residue
 that only lacks references keeps its angles and its class, so one made-up reference is enough to
-start. Ignore these runs' verdicts and warnings. Every row with angles counts, whatever its status.
+start. Put your own models in place of the two examples here.
 
     printf 'phi,psi,class\n-63,-42,general\n' > tmp/seed.csv
-    for model in trusted/*.csv; do
+    for model in examples/model.csv examples/classes/model.csv; do
       tmp/main "$model" tmp/seed.csv --classes --csv
     done | awk 'NR == 1 || !/^chain,number,/' > tmp/references.csv
+
+Every row with angles counts, whatever its status, so ignore these runs' verdicts and warnings. But
+look for messages that begin with `rama:`. A model that's refused is left out of the references, and
+the loop goes on without it.
 
 ## Warnings
 Each is on standard error and in the picture, and none changes an angle, a region or a verdict. With
@@ -131,20 +157,49 @@ Each is on standard error and in the picture, and none changes an angle, a regio
   many is more than twice what the largest share leaves out, and more than 0.1%. This isn't given
   beside the warning above, or when the whole plot is shaded.
 
+## Exit codes, and the files that are kept
+The exit code is 0 even if there are outliers or warnings. It's 1 for a mistake in a table, 2 for a
+wrong option, an unreadable file or an output that's one of the inputs or mustn't be replaced, and 3
+if a result couldn't be written. If standard error is sent to one of the inputs, as with
+`2>> model.csv`, the exit code is 2, and nothing is printed or saved.
+
+`--with-csv` puts its CSV over a file only if that's empty, or is an earlier result: one whose first
+line is, byte for byte, a header that `--csv` prints, with or without `--classes`. So a result that
+a spreadsheet has saved again with CR LF or a byte-order mark is kept, since it may hold your edits.
+Any other file is kept too, even through a link, and so is an input, or a file that can't be read.
+With the model in model.csv, `-o model.svg --with-csv` is refused with exit code 2, even if the
+model is read through a pipe.
+
+That saves neither file, and nor does a wrong option or a mistake in an input. If the CSV can't be
+written, as when a folder or a pipe has its name, the new picture stays, and any CSV beside it may
+be an earlier run's.
+
 ## Limits
+These can affect what a plot tells you:
+- Repeated references, as from identical chains, can silence the warning that there are too few. One
+  row in degrees can silence the warning of radians.
+- Shares are percentages with a decimal point, so `99,8` is two shares, 99% and 8%.
+- Very few bins or very much smoothing can pass strained residues with no warning.
+- Without `--classes`, one grid judges every residue, so sound glycines are often named, and a
+  proline can pass at angles that its ring can't reach.
+- Modified residues aren't recognized as their parents, so HYP doesn't count as a proline.
+- The totals leave out a class that has no references.
+- A proline without omega is taken to be trans, though it may be cis. Its `omega` is empty.
+- A bond of exactly 1 or 2 Å may fall on either side of the limit, since lengths are worked out in
+  binary. Atoms at x = 2.009 and 4.009 are a break, shown as 2.01 Å.
 - Shades may repeat when there are very many shares, from 83 on.
+
+These are about files:
+- The tables must be UTF-8.
+- Names go into the CSV unchanged, even `=1+1`, which a spreadsheet may run as a formula.
+- Two runs at once with the same `-o` can leave one's picture beside the other's CSV.
 - The shell's `>` empties a file before the command starts, so it can still empty an input. Save
   with `-o`, which refuses one.
 - A file that's read through a pipe isn't known to be an input. So it can still be replaced if `-o`
-  itself names it, or by the table if it's earlier results that are piped in as references. And `>>`
+  itself names it, or by the CSV if it's earlier results that are piped in as references. And `>>`
   or `2>>` can still add to it.
 - A wrong option is reported on standard error even if that's one of the inputs, and `--help` is
   printed even if standard output is.
-- Without `--classes`, one grid judges every residue, so sound glycines are often named, and a
-  proline can pass at angles that its ring can't reach.
-- A proline without omega is taken to be trans, though it may be cis. Its `omega` is empty in the CSV.
-- A bond of exactly 1 or 2 Å may fall on either side of the limit, since lengths are worked out in
-  binary. Atoms at x = 2.009 and 4.009 are a break, shown as 2.01 Å.
 
 ## What's proved, and what's tested
 These are proved, for any residues and references once they've been read, and any settings. With
@@ -174,16 +229,16 @@ These are proved, for any residues and references once they've been read, and an
   classes' references changes neither a class's regions nor its residues' verdicts.
 - The residues are judged with your shares, smoothing and bins, and by class just with `--classes`.
   Each input file is read whole, and all the references that were found in it are used.
-- The command saves only the file that `-o` names and, with `--with-csv`, one table.
+- The command saves only the file that `-o` names and, with `--with-csv`, one CSV.
 - No result is saved over an input, or printed into one, as with `>>`. That rests on asking the
   system first whether they're the same file. It doesn't cover another program moving files
   meanwhile, or the `>` and the pipes under Limits.
 - No summary, warning or message about a file is printed, and no result is printed or saved, if
   standard error is a regular file that's one of the inputs. That rests on asking the system too,
   and the run goes on if it won't say.
-- With `--with-csv`, no run succeeds without saving the table of that run's verdicts. It's saved
+- With `--with-csv`, no run succeeds without saving the CSV of that run's verdicts. It's saved
   after the file that `-o` names, and never over it. Its name and folder are only tested.
-- If the system says that a regular file has the table's name, that's only replaced once it's been
+- If the system says that a regular file has the CSV's name, that's only replaced once it's been
   read, and found to be empty or to start with a header. Which first lines count as a header is only
   tested, and another program could still change the file between the look and the save.
 
@@ -204,7 +259,7 @@ as text is only tested:
   one whole.
 - That a refused bond is never shown with a length from 1.00 to 2.00 Å, or above a million.
 - The CSV, which has to agree with the picture, and the placing of the labels.
-- The exit codes, and that what's printed or saved by `-o` is the picture, or the table with `--csv`.
+- The exit codes, and that what's printed or saved by `-o` is the picture, or the CSV with `--csv`.
 - That `--with-csv` saves, byte for byte, what two separate runs would, and that a wrong option or a
   mistake in an input saves neither file. After a simulated crash or disk failure, each file is the
   old one or the new one.
@@ -221,3 +276,14 @@ The two formulas that the proofs take as given are tested like this:
 Indexes and overflow are checked at run time where they aren't proved. A million residues and ten
 million references take 4 to 8 seconds and 1 GB, or 10 to 18 seconds on the finest grid. Six classes
 take about as long with the default grid, and about 40 seconds with the finest.
+
+## Finding your way in the code
+src/main.stet runs the job. It reads the inputs by tables.stet, judges the residues by survey.stet,
+and makes the picture by plot.stet or the CSV by listing.stet. Only user_files.stet touches files.
+In the code, a "table" is an input, and the "listing" is the CSV.
+
+A module's tests are beside it. Those of the whole command are in src/main.tests and src/command/,
+and the scripts in test/ run the built program. Run both of these before a change lands.
+
+    stet prove --thorough
+    stet test --thorough --scripts
